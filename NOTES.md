@@ -1,0 +1,13 @@
+# Notes
+
+## Open questions
+- **Who connects?** The spec names TCP and text messages, but no gateway. We assume an SMS gateway that relays many pupils' texts, each on a line with its phone number.
+- **When does a slip "reproduce" a line?** We apply it to the pupil's last good line, and compare each side once its terms are collected, either way round. Having the same solution isn't enough. So from `3x + 5 = 20`, both `3x = 20 + 5` and `25 = 3x` are a sign slip, but `x = 25/3` is only called wrong.
+
+## Rules that must always hold
+1. If my line is a linear equation with the same solution, it's accepted, whatever method I used. No other line is.
+2. My numbers are never rounded, however long they are.
+3. I'm only told that I made a slip if that slip gives the line that I sent.
+4. After a practice exercise, I'm back on my problem at the line where I left it.
+5. Every reply fits in one text message.
+6. Work that I've had a reply to is never lost, and nobody else's texts change it.
