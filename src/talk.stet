@@ -1,0 +1,47 @@
+// Handles one gateway's connection. A text gets its reply only once the pupil's work is on disk.
+import net
+import server/listener
+import server/rules
+import ./protocol { Incoming }
+import ./sms { Message }
+import ./state { database }
+
+// This is more than the 255 parts of the longest text that a phone can send.
+const max_line_size = 128 << 10
+
+pub const options: listener.Options = listener.Options {
+  idle_timeout: 10m,
+  request_read_timeout: 30s,
+  shutdown_timeout: 4s,
+  files_per_connection: 0,
+  memory_per_connection: 8 * max_line_size,
+}
+
+pub fn handle_connection(edit connection: listener.Connection) {
+  loop {
+    connection.mark_idle()  // A shutdown doesn't wait for a connection that is between requests.
+    line = connection.read_line(max_line_size)
+
+    // A bad line closes the connection, since the client may be speaking some other protocol.
+    incoming = protocol.parse_incoming(line) else return connection.send("ERR bad line\n")
+    connection.send("{incoming.phone} {answer(incoming)}\n")
+  }
+}
+
+fn answer(incoming: Incoming) -> Message {
+  database.change(
+    rules.no_caller(),
+    (state, _) => state.answer(incoming.phone, incoming.text),
+  ) catch e {
+    Log.line("can't save a pupil's work: {e}")
+    "Sorry, we may have missed that text."
+  }
+}
+
+pub fn send_goodbye(socket: net.Conn, reason: listener.EndReason) {
+  match reason {
+    :full => _ = Net.write(socket, "ERR busy\n")
+    :too_long => _ = Net.write(socket, "ERR bad line\n")
+    :draining | :idle | :stopped(_) | :closed | :aborted => {}
+  }
+}
