@@ -1,0 +1,74 @@
+// Exact fractions of any size.
+import big { Integer }
+
+// A fraction isn't kept in lowest terms, so compare two with `equals` and not with `==`. Its digits
+// only grow in proportion to the length of the line that it came from.
+pub type Fraction { numerator: Integer, denominator: Integer }
+  where not denominator.negative and not denominator.is_zero()
+
+pub fn Fraction.new(whole: Int) -> Fraction {
+  Fraction { numerator: Integer.from_int(whole), denominator: Integer.from_int(1) }
+}
+
+// Reads digits with at most one decimal point, as in "12", "2.5" or ".5".
+pub fn parse_decimal(text: Str) -> Fraction? {
+  (whole, after_point) = text.cut('.')
+  places = after_point else ""
+  digits = try big.Nat.parse_decimal("{whole}{places}")
+  Fraction { numerator: digits.to_integer(), denominator: Integer.from_int(10).pow(places.size) }
+}
+
+pub fn Fraction.is_zero(self) -> Bool { @numerator.is_zero() }
+
+pub fn Fraction.is_negative(self) -> Bool { @numerator.negative }
+
+pub fn Fraction.equals(self, other: Fraction) -> Bool {
+  @numerator.mul(other.denominator).compare(other.numerator.mul(@denominator)) == 0
+}
+
+pub fn Fraction.negated(self) -> Fraction {
+  Fraction { numerator: @numerator.neg(), denominator: @denominator }
+}
+
+pub fn Fraction.plus(self, other: Fraction) -> Fraction {
+  Fraction {
+    numerator: @numerator.mul(other.denominator).add(other.numerator.mul(@denominator)),
+    denominator: @denominator.mul(other.denominator),
+  }
+}
+
+pub fn Fraction.times(self, other: Fraction) -> Fraction {
+  Fraction {
+    numerator: @numerator.mul(other.numerator),
+    denominator: @denominator.mul(other.denominator),
+  }
+}
+
+// Zero has none.
+pub fn Fraction.reciprocal(self) -> Fraction? {
+  if @is_zero() { return none }
+  Fraction {
+    numerator: if @is_negative() { @denominator.neg() } else { @denominator },
+    denominator: @numerator.abs(),
+  }
+}
+
+fn Fraction.common_factor(self) -> Integer {
+  @numerator.magnitude.gcd(@denominator.magnitude).to_integer()
+}
+
+pub fn Fraction.is_in_lowest_terms(self) -> Bool { @common_factor().to_int() == 1 }
+
+// It's shown in lowest terms, as in "-5/2" or "4".
+pub Fraction is Shown {
+  fn text(self) -> Text {
+    factor = @common_factor()
+    top = @numerator.div_rem_floor(factor) else panic("a denominator has no factor of 0")
+    bottom = @denominator.div_rem_floor(factor) else panic("a denominator has no factor of 0")
+    if bottom.quotient.to_int() == 1 {
+      "{top.quotient}"
+    } else {
+      "{top.quotient}/{bottom.quotient}"
+    }
+  }
+}
