@@ -11,3 +11,6 @@
 4. After a practice exercise, I'm back on my problem at the line where I left it.
 5. Every reply fits in one text message.
 6. Work that I've had a reply to is never lost, and nobody else's texts change it.
+
+## Other rules
+- A line isn't linear if it anywhere multiplies x by x or divides by x, even if that would cancel later.

@@ -1,0 +1,43 @@
+// One line of a pupil's working.
+import ./fraction { Fraction }
+import ./linear { Equation }
+import ./notation { Expression }
+
+pub type Line {
+  pub readonly left: Expression,  // The two sides are kept as they were written.
+  pub readonly right: Expression,
+  pub readonly equation: Equation,
+}
+
+// Reads respelled text, or fails with why it isn't a linear equation.
+pub fn read_line(text: Str) -> Line {
+  (left, right) = notation.parse(text)
+  equation = Equation { left: linear.collect(left), right: linear.collect(right) }
+  Line { left, right, equation }
+}
+
+// Whether x stands alone, opposite a number with nothing left to work out.
+pub fn Line.is_answer(self) -> Bool {
+  (@left is :unknown and is_simplified(@right)) or (@right is :unknown and is_simplified(@left))
+}
+
+fn is_simplified(expression: Expression) -> Bool {
+  match expression {
+    :negated(magnitude) => is_simplified_magnitude(magnitude)
+    :quotient(:negated(:number(top)), :number(bottom)) => is_simplified_fraction(top, bottom)
+    else => is_simplified_magnitude(expression)
+  }
+}
+
+fn is_simplified_magnitude(expression: Expression) -> Bool {
+  match expression {
+    :number(_) => true
+    :mixed_number(value) => value.is_in_lowest_terms()
+    :quotient(:number(top), :number(bottom)) => is_simplified_fraction(top, bottom)
+    else => false
+  }
+}
+
+fn is_simplified_fraction(top: Fraction, bottom: Fraction) -> Bool {
+  bottom.reciprocal() is some(inverse) and "{top.times(inverse)}" == "{top}/{bottom}"
+}

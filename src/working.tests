@@ -1,0 +1,22 @@
+fn solve(text: Str) -> Text? { read_line(text).equation.solution().map(value => "{value}") }
+
+test "an equation is solved exactly" {
+  expect solve("3x + 5 = 20") == "5"
+  expect solve("7 - 2(x - 3) = (x + 1)/3") == "38/7"
+  expect solve("0.1x + 0.2x = -0.3") == "-1"
+  expect solve("x/{"7".repeat(400)} = 1") == "7".repeat(400)
+}
+
+test "an equation whose x terms cancel has no one solution" {
+  expect solve(each("x = x", "x + 1 = x", "3(5) + 5 = 20", "0x = 0")) is none
+  expect read_line("2(x + 1) = 2x + 2").equation.is_always_true()
+  expect not read_line("x + 1 = x").equation.is_always_true()
+}
+
+expect read_line(each("xx = 25", "x(x + 1) = 30", "15/x = 3", "x/x = 1")) fails :not_linear
+expect read_line(each("x/0 = 1", "x = 5 + 0/(2 - 2)", "1/(x - x) = x")) fails :divides_by_zero
+
+expect read_line(each("x = 5", "-5 = x", "x = 0", "x = 2.50", "x = -2 1/2")).is_answer()
+expect read_line(each("x = 5/2", "x = -5/2", "x = -(5/2)")).is_answer()
+expect not read_line(each("1x = 5", "-x = 5", "x = 2 + 3", "x = --5", "x = x")).is_answer()
+expect not read_line(each("x = 10/4", "x = 5/1", "x = 2 2/4", "x = 5/-2", "x = 0.1/3")).is_answer()
