@@ -11,6 +11,12 @@ pub fn x_times(coefficient: Fraction) -> Linear { Linear { coefficient, constant
 
 pub fn Linear.has_x(self) -> Bool { not @coefficient.is_zero() }
 
+pub fn Linear.is_zero(self) -> Bool { @coefficient.is_zero() and @constant.is_zero() }
+
+pub fn Linear.x_part(self) -> Linear { x_times(@coefficient) }
+
+pub fn Linear.number_part(self) -> Linear { number(@constant) }
+
 pub fn Linear.equals(self, other: Linear) -> Bool {
   @coefficient.equals(other.coefficient) and @constant.equals(other.constant)
 }
@@ -30,6 +36,27 @@ pub fn Linear.minus(self, other: Linear) -> Linear { @plus(other.negated()) }
 
 pub fn Linear.times(self, factor: Fraction) -> Linear {
   Linear { coefficient: @coefficient.times(factor), constant: @constant.times(factor) }
+}
+
+// It's shown as a pupil would write it, as in "-x", "2x/3" or "3x - 6".
+pub Linear is Shown {
+  fn text(self) -> Text {
+    if not @has_x() { return "{@constant}" }
+    x_term = x_term_text(@coefficient)
+    if @constant.is_zero() { return x_term }
+    if @constant.is_negative() {
+      "{x_term} - {@constant.negated()}"
+    } else {
+      "{x_term} + {@constant}"
+    }
+  }
+}
+
+fn x_term_text(coefficient: Fraction) -> Text {
+  written = "{coefficient}"
+  (top, bottom) = written.cut('/')
+  multiple = if top is "1" | "-1" { top.trim_suffix("1") } else { top }
+  if bottom is some(divisor) { "{multiple}x/{divisor}" } else { "{multiple}x" }
 }
 
 // Multiplies out an expression and collects its terms.
