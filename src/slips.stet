@@ -1,14 +1,17 @@
 // The slips that pupils are known to make. To recognize one, we make each of them on the pupil's
 // last good line, in every place that we can, and see whether that gives the line that they sent.
 import ./linear { Equation, Linear }
-import ./terms { Side }
+import ./terms { Bracket, Side }
 import ./working { Line }
+import ./fraction
 
 // If several slips give the same line, the first one here is named.
 pub type Slip =
   | sign_kept      // 3x + 5 = 20 becomes 3x = 20 + 5
   | one_side_only  // 3x + 5 = 20 becomes 3x = 20
   | unlike_terms   // 3x + 5 = 20 becomes 8x = 20
+  | minus_bracket  // -2(x - 3) = 4 becomes -2x - 6 = 4
+  | half_expanded  // 3(x + 2) = 12 becomes 3x + 2 = 12
 
 // What a line becomes when a slip is made on one of its terms.
 pub data Outcome { term: Linear, left: Linear, right: Linear }
@@ -46,6 +49,8 @@ fn apply_on_left(slip: Slip, left: Side, right: Side) -> List<Outcome> {
     :sign_kept => move_keeping_sign(left, right)
     :one_side_only => subtract_from_one_side(left, right)
     :unlike_terms => join_unlike_terms(left, right)
+    :minus_bracket => expand_keeping_signs(left, right)
+    :half_expanded => expand_one_term(left, right)
   }
 }
 
@@ -92,4 +97,47 @@ fn join_unlike_terms(left: Side, right: Side) -> List<Outcome> {
     joined = left.total.minus(term).plus(linear.x_times(term.constant))
     Outcome { term, left: joined, right: right.total }
   })
+}
+
+// ## Slips in removing brackets
+
+fn expand_keeping_signs(left: Side, right: Side) -> List<Outcome> {
+  left.terms.filter_map(term => {
+    bracket = try term.bracket
+    if not bracket.factor.is_negative() { return none }
+    expanded = expand_unevenly(bracket, bracket.inside[0], bracket.factor.negated())
+    Outcome {
+      term: bracket.total,
+      left: left.total.minus(term.value).plus(expanded),
+      right: right.total,
+    }
+  })
+}
+
+fn expand_one_term(left: Side, right: Side) -> List<Outcome> {
+  var outcomes = List<Outcome>()
+  for term in left.terms {
+    bracket = term.bracket else continue
+    outside = left.total.minus(term.value)
+
+    // The terms that miss a negative factor may still have their signs changed.
+    signs: List<Int> = if bracket.factor.is_negative() { [1, -1] } else { [1] }
+    for sign in signs {
+      for chosen in bracket.inside {
+        expanded = expand_unevenly(bracket, chosen, fraction.Fraction(sign))
+        outcomes.push(Outcome {
+          term: bracket.total,
+          left: outside.plus(expanded),
+          right: right.total,
+        })
+      }
+    }
+  }
+
+  outcomes
+}
+
+// Multiplies one of a bracket's terms by its factor, and the rest by something else.
+fn expand_unevenly(bracket: Bracket, chosen: Linear, wrong_factor: fraction.Fraction) -> Linear {
+  chosen.times(bracket.factor).plus(bracket.total.minus(chosen).times(wrong_factor))
 }

@@ -27,6 +27,19 @@ test "a number that's joined to an x term" {
   expect named("1 = 7 - 2x", "1 = 5x") == "unlike_terms 7"
 }
 
+test "a minus that reaches only the first term in a bracket" {
+  expect named("-2(x - 3) = 4", "-2x - 6 = 4") == "minus_bracket x - 3"
+  expect named("4 = 10 - (x + 3)", each("4 = 10 - x + 3", "13 - x = 4")) == "minus_bracket x + 3"
+}
+
+test "a factor that reaches only one term in a bracket" {
+  expect named("3(x + 2) = 12", each("3x + 2 = 12", "x + 6 = 12")) == "half_expanded x + 2"
+  expect named("9 - 2(x + 4) = 5", each("9 - 2x + 4 = 5", "9 - 2x - 4 = 5"))
+    == "half_expanded x + 4"
+  expect named("(2x + 6)/2 = 5", "x + 6 = 5") == "half_expanded 2x + 6"
+  expect named("(x + 2)(1 + 2) = 12", "3x + 2 = 12") == "half_expanded x + 2"
+}
+
 test "no slip is named for a line that only shares a slip's solution, or for bad arithmetic" {
   expect named("3x + 5 = 20", each("x = 25/3", "6x = 50", "3x - 25 = 0", "3x = 14")) is none
 }
