@@ -53,22 +53,25 @@ pub fn Fraction.reciprocal(self) -> Fraction? {
   }
 }
 
-fn Fraction.common_factor(self) -> Integer {
-  @numerator.magnitude.gcd(@denominator.magnitude).to_integer()
+fn Fraction.in_lowest_terms(self) -> Fraction {
+  factor = @numerator.magnitude.gcd(@denominator.magnitude).to_integer()
+  top = @numerator.div_rem_floor(factor) else panic("a denominator has no factor of 0")
+  bottom = @denominator.div_rem_floor(factor) else panic("a denominator has no factor of 0")
+  Fraction { numerator: top.quotient, denominator: bottom.quotient }
 }
 
-pub fn Fraction.is_in_lowest_terms(self) -> Bool { @common_factor().to_int() == 1 }
+pub fn Fraction.is_in_lowest_terms(self) -> Bool { @in_lowest_terms() == self }
+
+pub fn Fraction.lowest_denominator(self) -> Fraction {
+  Fraction { numerator: @in_lowest_terms().denominator, denominator: Integer.from_int(1) }
+}
+
+pub fn Fraction.is_whole(self) -> Bool { @lowest_denominator().equals(Fraction(1)) }
 
 // It's shown in lowest terms, as in "-5/2" or "4".
 pub Fraction is Shown {
   fn text(self) -> Text {
-    factor = @common_factor()
-    top = @numerator.div_rem_floor(factor) else panic("a denominator has no factor of 0")
-    bottom = @denominator.div_rem_floor(factor) else panic("a denominator has no factor of 0")
-    if bottom.quotient.to_int() == 1 {
-      "{top.quotient}"
-    } else {
-      "{top.quotient}/{bottom.quotient}"
-    }
+    Fraction { numerator, denominator } = @in_lowest_terms()
+    if denominator.to_int() == 1 { "{numerator}" } else { "{numerator}/{denominator}" }
   }
 }

@@ -1,17 +1,22 @@
 // The slips that pupils are known to make. To recognize one, we make each of them on the pupil's
 // last good line, in every place that we can, and see whether that gives the line that they sent.
+import ./fraction { Fraction }
 import ./linear { Equation, Linear }
 import ./terms { Bracket, Side }
 import ./working { Line }
-import ./fraction
 
 // If several slips give the same line, the first one here is named.
 pub type Slip =
+  | minus_lost     // -3x = 15 becomes x = 5
   | sign_kept      // 3x + 5 = 20 becomes 3x = 20 + 5
   | one_side_only  // 3x + 5 = 20 becomes 3x = 20
   | unlike_terms   // 3x + 5 = 20 becomes 8x = 20
   | minus_bracket  // -2(x - 3) = 4 becomes -2x - 6 = 4
   | half_expanded  // 3(x + 2) = 12 becomes 3x + 2 = 12
+  | term_missed    // x/2 + 3 = 7 becomes x + 3 = 14
+  | not_divided    // 3x = 15 becomes x = 15 - 3, or x = 15 * 3
+  | divided_again  // x/3 = 6 becomes x = 6/3
+  | upside_down    // 3x = 15 becomes x = 3/15
 
 // What a line becomes when a slip is made on one of its terms.
 pub data Outcome { term: Linear, left: Linear, right: Linear }
@@ -46,11 +51,16 @@ fn Outcome.turned_round(self) -> Outcome { Outcome { term: @term, left: @right, 
 
 fn apply_on_left(slip: Slip, left: Side, right: Side) -> List<Outcome> {
   match slip {
+    :minus_lost => lose_minus(left.total, right.total)
     :sign_kept => move_keeping_sign(left, right)
-    :one_side_only => subtract_from_one_side(left, right)
+    :one_side_only => subtract_from_one_side(left, right) + scale_one_side(left.total, right.total)
     :unlike_terms => join_unlike_terms(left, right)
     :minus_bracket => expand_keeping_signs(left, right)
     :half_expanded => expand_one_term(left, right)
+    :term_missed => scale_all_but_number(left.total, right.total)
+    :not_divided => undo_without_dividing(left.total, right.total)
+    :divided_again => divide_again(left.total, right.total)
+    :upside_down => divide_upside_down(left.total, right.total)
   }
 }
 
@@ -124,7 +134,7 @@ fn expand_one_term(left: Side, right: Side) -> List<Outcome> {
     signs: List<Int> = if bracket.factor.is_negative() { [1, -1] } else { [1] }
     for sign in signs {
       for chosen in bracket.inside {
-        expanded = expand_unevenly(bracket, chosen, fraction.Fraction(sign))
+        expanded = expand_unevenly(bracket, chosen, Fraction(sign))
         outcomes.push(Outcome {
           term: bracket.total,
           left: outside.plus(expanded),
@@ -138,6 +148,78 @@ fn expand_one_term(left: Side, right: Side) -> List<Outcome> {
 }
 
 // Multiplies one of a bracket's terms by its factor, and the rest by something else.
-fn expand_unevenly(bracket: Bracket, chosen: Linear, wrong_factor: fraction.Fraction) -> Linear {
+fn expand_unevenly(bracket: Bracket, chosen: Linear, wrong_factor: Fraction) -> Linear {
   chosen.times(bracket.factor).plus(bracket.total.minus(chosen).times(wrong_factor))
+}
+
+// ## Slips in multiplying and dividing
+
+// What a pupil might multiply a side by: to leave one x, or to clear its fraction.
+fn useful_factors(side: Linear) -> List<Fraction> {
+  inverse = side.coefficient.reciprocal() else return []
+  [inverse, side.coefficient.lowest_denominator()]
+}
+
+fn scale_one_side(left: Linear, right: Linear) -> List<Outcome> {
+  useful_factors(left)
+    .map(factor => Outcome { term: left.x_part(), left: left.times(factor), right })
+}
+
+fn scale_all_but_number(left: Linear, right: Linear) -> List<Outcome> {
+  term = left.number_part()
+  useful_factors(left).map(factor => {
+    Outcome { term, left: left.x_part().times(factor).plus(term), right: right.times(factor) }
+  })
+}
+
+// For a line ax = b that still needs dividing by a, returns a and b.
+fn last_step(left: Linear, right: Linear) -> (Fraction, Fraction)? {
+  if not left.has_x() or not left.constant.is_zero() or right.has_x() { return none }
+  if [1, -1].any(unit => left.coefficient.equals(Fraction(unit))) { return none }
+  (left.coefficient, right.constant)
+}
+
+fn x_equals(answer: Fraction, term: Linear) -> Outcome {
+  Outcome { term, left: linear.x_times(Fraction(1)), right: linear.number(answer) }
+}
+
+fn undo_without_dividing(left: Linear, right: Linear) -> List<Outcome> {
+  (a, b) = last_step(left, right) else return []
+  if a.is_whole() {
+    [x_equals(b.plus(a.negated()), left), x_equals(b.times(a), left)]
+  } else {
+    []
+  }
+}
+
+fn divide_again(left: Linear, right: Linear) -> List<Outcome> {
+  (a, b) = last_step(left, right) else return []
+  if a.is_whole() { [] } else { [x_equals(b.times(a), left)] }
+}
+
+fn divide_upside_down(left: Linear, right: Linear) -> List<Outcome> {
+  (a, b) = last_step(left, right) else return []
+  inverse = b.reciprocal() else return []
+  [x_equals(a.times(inverse), left)]
+}
+
+fn lose_minus(left: Linear, right: Linear) -> List<Outcome> {
+  inverse = left.coefficient.reciprocal() else return []
+  if right.has_x() { return [] }
+
+  // An x term may lose its minus as it's copied, or as the number beside it is moved away.
+  var outcomes = List<Outcome>()
+  term = left.x_part()
+  if inverse.is_negative() {
+    outcomes.push(Outcome { term, left: left.number_part().minus(term), right })
+    outcomes.push(Outcome { term, left: term.negated(), right: right.minus(left.number_part()) })
+  }
+
+  // Either side may lose its minus in the last division.
+  if left.constant.is_zero() and (inverse.is_negative() or right.constant.is_negative()) {
+    answer = right.constant.times(inverse).negated()
+    outcomes.push(x_equals(answer, if inverse.is_negative() { term } else { right }))
+  }
+
+  outcomes
 }

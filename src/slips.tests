@@ -40,6 +40,30 @@ test "a factor that reaches only one term in a bracket" {
   expect named("(x + 2)(1 + 2) = 12", "3x + 2 = 12") == "half_expanded x + 2"
 }
 
+test "multiplying or dividing only part of the line" {
+  expect named("3x = 15", "x = 15") == "one_side_only 3x"
+  expect named("x/2 + x/3 = 5", "3x + 2x = 5") == "one_side_only 5x/6"
+  expect named("x/2 + 3 = 7", "x + 3 = 14") == "term_missed 3"
+  expect named("2x - 6 = 10", "x - 6 = 5") == "term_missed -6"
+}
+
+test "the wrong operation in the last step" {
+  expect named("3x = 15", each("x = 15 - 3", "x = 45")) == "not_divided 3x"
+  expect named("6 = x/3", "x = 2") == "divided_again x/3"
+  expect named("3x = 15", each("x = 3/15", "x = 0.2")) == "upside_down 3x"
+}
+
+test "a minus sign that's lost" {
+  expect named("-3x = 15", each("3x = 15", "x = 5")) == "minus_lost -3x"
+  expect named("-x = 5", "x = 5") == "minus_lost -x"
+  expect named("3x = -15", "x = 5") == "minus_lost -15"
+  expect named("7 - 2x = 1", "2x = 1 - 7") == "minus_lost -2x"
+}
+
+test "being off by one isn't taken for subtracting an unwritten 1" {
+  expect named("x = 20 - 5", "x = 14") is none
+}
+
 test "no slip is named for a line that only shares a slip's solution, or for bad arithmetic" {
   expect named("3x + 5 = 20", each("x = 25/3", "6x = 50", "3x - 25 = 0", "3x = 14")) is none
 }
