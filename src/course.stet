@@ -1,0 +1,39 @@
+// The problems. Each depends only on its number, so Q7 is the same for everyone, as in a textbook.
+import random
+import ./sms
+
+// An equation that we set, which leaves room in a message for a remark.
+pub type Exercise = Text where sms.fits(it, 24)
+
+// The topics in the order that they're taught. After the last, they come round with new numbers.
+type Topic =
+  | added_number
+  | subtracted_number
+  | divided_x
+  | x_on_both_sides
+  | bracket
+  | negative_x
+  | negative_bracket
+  | fraction_answer
+
+const problems_per_topic = 2
+
+pub type QuestionNumber = u32 where it >= 1
+
+pub fn problem(number: QuestionNumber) -> Exercise {
+  var rng = random.new(number)
+  x = rng.between(2, 9)
+  a = rng.between(3, 6)
+  b = rng.between(1, 9)
+  c = rng.between(2, 5)
+  match Topic.all[(Int(number) - 1) / problems_per_topic % Topic.all.size] {
+    :added_number => "{a}x + {b} = {a * x + b}"
+    :subtracted_number => "{a}x - {b} = {a * x - b}"
+    :divided_x => "x/{c} + {b} = {x + b}"
+    :x_on_both_sides => "{a + c}x + {b} = {c}x + {a * x + b}"
+    :bracket => "{a}(x + {b}) = {a * (x + b)}"
+    :negative_x => "{b} - {a}x = {b + a * x}"
+    :negative_bracket => "{c * x + a} - {c}(x - {b}) = {c * b + a}"
+    :fraction_answer => "({a}x - 1)/{c} = {a * x}"
+  }
+}
