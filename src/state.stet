@@ -2,9 +2,9 @@
 import server/saved_state
 import server/store
 import ./protocol { Phone }
+import ./pupil { Pupil }
+import ./replies
 import ./sms { Message }
-
-data Pupil { question: Int = 1 }
 
 pub type State { pupils: store.Table<Phone, Pupil> = store.Table() }
 
@@ -17,8 +17,14 @@ pub State is saved_state.Stored {
 pub const database = saved_state.Database<State>.new()
 
 // Answers one text. The first from a new number enrolls it, whatever it says.
-pub fn State.answer(edit self, phone: Phone, _text: Str) -> Message {
-  if @pupils.has(phone) { return "Q1: 3x + 5 = 20" }
-  @pupils.insert(phone, Pupil {})
-  "Karibu! Q1: 3x + 5 = 20"
+pub fn State.answer(edit self, phone: Phone, text: Str) -> Message {
+  edit learner = @pupils.get_to_edit(phone) else return @enroll(phone)
+  event = learner.receive(text)
+  replies.reply(event, learner)
+}
+
+fn State.enroll(edit self, phone: Phone) -> Message {
+  newcomer = Pupil()
+  @pupils.insert(phone, newcomer)
+  replies.reply(:enrolled, newcomer)
 }

@@ -1,0 +1,61 @@
+// The words of every reply. Each is a remark on the pupil's text, and then what to work on next.
+// The parts have sizes that add up to one message, so nothing is ever cut short.
+import ./notation { Unreadable }
+import ./pupil { Event, Pupil, Work }
+import ./slips { Diagnosis, Slip }
+import ./sms { Message }
+
+type Remark = Text where sms.fits(it, 106)
+type Prompt = Text where sms.fits(it, 52)
+
+pub fn reply(event: Event, learner: Pupil) -> Message {
+  go_on = resume(learner.problem)
+  match event {
+    :enrolled => "Karibu! Solve for x. Send one line of working in each text. {pose(learner)}"
+    :unreadable(reason) => "{how_to_rewrite(reason)} {go_on}"
+    :marked(:solved) => "Correct! {pose(learner)}"
+    :marked(:good_step) => "Good. {go_on}"
+    :marked(:always_true) => "That's true whatever x is, so it doesn't help to find x. {go_on}"
+    :marked(:slipped(diagnosis)) => "{explain(diagnosis)} {go_on}"
+    :marked(:wrong) =>
+      "Not quite: that changes the answer. Check your arithmetic, and don't round. {go_on}"
+  }
+}
+
+fn pose(learner: Pupil) -> Prompt { "Q{learner.question}: {learner.problem.exercise}" }
+
+// A line that's too long to quote gives way to its exercise.
+fn resume(work: Work) -> Prompt {
+  Prompt.of("Go on from: {work.last_good}") else "Go on solving: {work.exercise}"
+}
+
+// A term that's too long to quote is left out.
+fn explain(diagnosis: Diagnosis) -> Remark {
+  rule = broken_rule(diagnosis.slip)
+  Remark.of("Check the {diagnosis.term}: {rule}") else "Check that line: {rule}"
+}
+
+table broken_rule(slip: Slip) -> Str {
+  :minus_lost    => "its minus sign got lost."
+  :sign_kept     => "it crossed the = but kept its sign. It must change sign."
+  :one_side_only => "only one side was changed. Do the same to both sides."
+  :unlike_terms  => "it has no x, so it can't be joined to an x term."
+  :minus_bracket => "a minus outside a bracket changes every sign inside."
+  :half_expanded => "the number outside a bracket acts on every term inside."
+  :term_missed   => "it was missed. Multiply or divide every term."
+  :not_divided   => "x is multiplied by a number. Divide to undo that."
+  :divided_again => "x is divided by a number. Multiply to undo that."
+  :upside_down   => "the division is upside down. Divide by the number that multiplies x."
+}
+
+table how_to_rewrite(reason: Unreadable) -> Str {
+  :too_long         => "That's too long for me. Send one short line."
+  :no_equals        => "Send an equation with an = sign, like 2x = 6 or x = 3."
+  :many_equals      => "Send one step at a time, with just one = sign."
+  :other_letter     => "Send only the equation, with x as its only letter."
+  :number_after_x   => "Put the number before x, as in 3x. For times, use *, as in 3*4."
+  :unpaired_bracket => "Each ( needs a ) on the same side of the = sign."
+  :garbled          => "I can't read that. Use numbers, x and + - * / ( ), as in 2(x - 1) = 6."
+  :not_linear       => "Keep it linear: don't multiply x by x, or divide by x. For times, use *."
+  :divides_by_zero  => "You can't divide by 0."
+}

@@ -1,0 +1,39 @@
+fn say(edit learner: Pupil, text: Str) -> Message {
+  event = learner.receive(text)
+  reply(event, learner)
+}
+
+test "a pupil solves a problem line by line, and gets the next" {
+  var learner = Pupil()
+  expect say(edit learner, "5X = 41 − 6") == "Good. Go on from: 5x = 41 - 6"
+  expect say(edit learner, "x=35/5") == "Good. Go on from: x=35/5"
+  expect say(edit learner, "x = 7") == "Correct! Q2: 5x + 2 = 12"
+}
+
+test "a line that isn't accepted leaves the pupil at their last good one" {
+  var learner = Pupil()
+  _ = say(edit learner, "5x = 35")
+  expect say(edit learner, "x = 8")
+    == "Not quite: that changes the answer. Check your arithmetic, and don't round. Go on from: 5x = 35"
+  expect say(edit learner, "35 = 35")
+    == "That's true whatever x is, so it doesn't help to find x. Go on from: 5x = 35"
+  expect say(edit learner, "7")
+    == "Send an equation with an = sign, like 2x = 6 or x = 3. Go on from: 5x = 35"
+}
+
+test "a slip is named with its term" {
+  var learner = Pupil()
+  expect say(edit learner, "5x = 47")
+    .starts_with("Check the 6: it crossed the = but kept its sign.")
+}
+
+test "a line or a term that's too long for the reply is left out, and still counts" {
+  var learner = Pupil()
+  huge = "1{"0".repeat(200)}"
+  expect say(edit learner, "{huge}x = 7 * {huge}") == "Good. Go on solving: 5x + 6 = 41"
+  expect say(edit learner, "x = 1/7").starts_with("Check that line: the division is upside down.")
+}
+
+test "every reply fits in one message" (event: Event, learner: Pupil) {
+  expect reply(event, learner).size <= 160
+}
