@@ -1,5 +1,6 @@
 // The problems. Each depends only on its number, so Q7 is the same for everyone, as in a textbook.
 import random
+import ./slips { Slip }
 import ./sms
 
 // An equation that we set, which leaves room in a message for a remark.
@@ -35,5 +36,25 @@ pub fn problem(number: QuestionNumber) -> Exercise {
     :negative_x => "{b} - {a}x = {b + a * x}"
     :negative_bracket => "{c * x + a} - {c}(x - {b}) = {c * b + a}"
     :fraction_answer => "({a}x - 1)/{c} = {a * x}"
+  }
+}
+
+// A small exercise in which the slip can be made again. `earlier` is how many the pupil has had,
+// which varies the numbers.
+pub fn practice(slip: Slip, earlier: Size) -> Exercise {
+  var rng = random.new(earlier)
+  x = rng.between(3, 5)
+  a = rng.between(2, 3)
+  b = rng.between(1, 3)
+  match slip {
+    :minus_lost => "-{a}x = {a * x}"
+    :sign_kept => "x + {b} = {x + b}"
+    :one_side_only => "x - {b} = {x}"
+    :unlike_terms => "2x + {b} = {2 * x + b}"
+    :minus_bracket => "-(x - {x + b}) = {b}"
+    :half_expanded => "2(x + {b}) = {2 * (x + b)}"
+    :term_missed => "x/2 + 1 = {x}"
+    :not_divided | :upside_down => "{a}x = {a * x}"
+    :divided_again => "x/{a} = {x}"
   }
 }

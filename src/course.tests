@@ -1,3 +1,4 @@
+import ./linear { Equation }
 import ./working
 
 fn needs_solving(exercise: Exercise) -> Bool {
@@ -7,4 +8,19 @@ fn needs_solving(exercise: Exercise) -> Bool {
 
 test "every problem has one solution, and takes some work" (number: QuestionNumber) {
   expect needs_solving(problem(number))
+}
+
+test "every practice exercise is short, and its slip can be made and recognized in it" (
+  earlier: Size,
+) {
+  for slip in Slip.all {
+    exercise = practice(slip, earlier)
+    expect needs_solving(exercise) and exercise.size <= 13
+
+    start = working.read_line(exercise)
+    expect slips.apply(slip, start).any(outcome => {
+      sent = Equation { left: outcome.left, right: outcome.right }
+      not sent.has_same_solution(start.equation) and slips.diagnose(start, sent)?.slip == slip
+    })
+  }
 }

@@ -18,27 +18,58 @@ fn reread(text: Str) -> Line {
   working.read_line(text) catch _ { panic("only readable lines are kept") }
 }
 
-pub type Pupil { pub readonly question: QuestionNumber, pub readonly problem: Work }
+pub type Pupil {
+  pub readonly question: QuestionNumber,
+  pub readonly problem: Work,
+  pub readonly practice: Work? = none,  // The problem waits, untouched, while there is one.
+  detours: Size = 0,
+}
 
 pub Pupil is store.Row
 
 pub fn Pupil.new() -> Pupil { Pupil { question: 1, problem: Work(course.problem(1)) } }
 
+pub fn Pupil.current_work(self) -> Work { @practice else @problem }
+
 // What came of a text, for the reply to put into words.
-pub type Event = enrolled | unreadable(Unreadable) | marked(Mark)
+pub type Event =
+  | enrolled
+  | unreadable(Unreadable)
+  | on_problem(Mark)
+  | on_practice(Mark)
+  | too_soon  // a good line for the problem, sent during practice
 
 pub fn Pupil.receive(edit self, text: Str) -> Event {
-  line = notation.respell(text)
-  sent = working.read_line(line) catch reason { return :unreadable(reason) }
+  sent = working.read_line(text) catch reason { return :unreadable(reason) }
+  if @practice is some(work) { @step_in_practice(work, sent) } else { @step_in_problem(sent) }
+}
 
+fn Pupil.step_in_problem(edit self, sent: Line) -> Event {
   mark = @problem.mark(sent)
   match mark {
     :solved => @move_on()
-    :good_step => @problem.last_good = line
+    :good_step => @problem.last_good = sent.text
+    :slipped(diagnosis) => {
+      @practice = Work(course.practice(diagnosis.slip, @detours))
+      @detours += 1
+    }
+    :always_true | :wrong => {}
+  }
+
+  :on_problem(mark)
+}
+
+// A slip here starts no second detour, so a pupil is never more than one away from their problem.
+fn Pupil.step_in_practice(edit self, work: Work, sent: Line) -> Event {
+  mark = work.mark(sent)
+  match mark {
+    :solved => @practice = none
+    :good_step => @practice = Work { ..work, last_good: sent.text }
+    :wrong if @problem.mark(sent) is :good_step | :solved => return :too_soon
     :always_true | :slipped(_) | :wrong => {}
   }
 
-  :marked(mark)
+  :on_practice(mark)
 }
 
 fn Pupil.move_on(edit self) {

@@ -1,7 +1,7 @@
 // The words of every reply. Each is a remark on the pupil's text, and then what to work on next.
 // The parts have sizes that add up to one message, so nothing is ever cut short.
 import ./notation { Unreadable }
-import ./pupil { Event, Pupil, Work }
+import ./pupil { Event, Pupil }
 import ./slips { Diagnosis, Slip }
 import ./sms { Message }
 
@@ -9,24 +9,31 @@ type Remark = Text where sms.fits(it, 106)
 type Prompt = Text where sms.fits(it, 52)
 
 pub fn reply(event: Event, learner: Pupil) -> Message {
-  go_on = resume(learner.problem)
+  go_on = resume(learner)
   match event {
     :enrolled => "Karibu! Solve for x. Send one line of working in each text. {pose(learner)}"
-    :unreadable(reason) => "{how_to_rewrite(reason)} {go_on}"
-    :marked(:solved) => "Correct! {pose(learner)}"
-    :marked(:good_step) => "Good. {go_on}"
-    :marked(:always_true) => "That's true whatever x is, so it doesn't help to find x. {go_on}"
-    :marked(:slipped(diagnosis)) => "{explain(diagnosis)} {go_on}"
-    :marked(:wrong) =>
+    :on_problem(:solved) => "Correct! {pose(learner)}"
+    :on_problem(:slipped(diagnosis)) =>
+      "{explain(diagnosis)} Practice first: {learner.current_work().exercise}"
+    :on_practice(:solved) => "Correct! Back to Q{learner.question}. {go_on}"
+    :on_practice(:slipped(diagnosis)) => "{explain(diagnosis)} {go_on}"
+    :on_problem(:good_step) | :on_practice(:good_step) => "Good. {go_on}"
+    :on_problem(:always_true) | :on_practice(:always_true) =>
+      "That's true whatever x is, so it doesn't help to find x. {go_on}"
+    :on_problem(:wrong) | :on_practice(:wrong) =>
       "Not quite: that changes the answer. Check your arithmetic, and don't round. {go_on}"
+    :too_soon => "That's good for Q{learner.question}, so send it again after this. {go_on}"
+    :unreadable(reason) => "{how_to_rewrite(reason)} {go_on}"
   }
 }
 
 fn pose(learner: Pupil) -> Prompt { "Q{learner.question}: {learner.problem.exercise}" }
 
 // A line that's too long to quote gives way to its exercise.
-fn resume(work: Work) -> Prompt {
-  Prompt.of("Go on from: {work.last_good}") else "Go on solving: {work.exercise}"
+fn resume(learner: Pupil) -> Prompt {
+  go_on = if learner.practice is none { "Go on" } else { "Practice, go on" }
+  work = learner.current_work()
+  Prompt.of("{go_on} from: {work.last_good}") else "{go_on} solving: {work.exercise}"
 }
 
 // A term that's too long to quote is left out.

@@ -21,10 +21,29 @@ test "a line that isn't accepted leaves the pupil at their last good one" {
     == "Send an equation with an = sign, like 2x = 6 or x = 3. Go on from: 5x = 35"
 }
 
-test "a slip is named with its term" {
+test "a slip leads to practice, and then back to the line where the pupil left off" {
   var learner = Pupil()
-  expect say(edit learner, "5x = 47")
-    .starts_with("Check the 6: it crossed the = but kept its sign.")
+  _ = say(edit learner, "5x = 35")
+  expect say(edit learner, "x = 30")
+    == "Check the 5x: x is multiplied by a number. Divide to undo that. Practice first: 3x = 12"
+  expect say(edit learner, "x = 12/3") == "Good. Practice, go on from: x = 12/3"
+  expect say(edit learner, "x = 4") == "Correct! Back to Q1. Go on from: 5x = 35"
+  expect say(edit learner, "x = 7") == "Correct! Q2: 5x + 2 = 12"
+}
+
+test "a slip in practice is named, and starts no second detour" {
+  var learner = Pupil()
+  _ = say(edit learner, "5x = 47")
+  expect say(edit learner, "x = 5 + 1")
+    == "Check the 1: it crossed the = but kept its sign. It must change sign. Practice, go on from: x + 1 = 5"
+  expect say(edit learner, "x = 4") == "Correct! Back to Q1. Go on from: 5x + 6 = 41"
+}
+
+test "a pupil who mends their slip during practice isn't called wrong" {
+  var learner = Pupil()
+  _ = say(edit learner, "5x = 47")
+  expect say(edit learner, "5x = 35")
+    == "That's good for Q1, so send it again after this. Practice, go on from: x + 1 = 5"
 }
 
 test "a line or a term that's too long for the reply is left out, and still counts" {

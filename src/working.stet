@@ -4,16 +4,18 @@ import ./linear { Equation }
 import ./notation { Expression }
 
 pub type Line {
+  pub readonly text: Text,
   pub readonly left: Expression,  // The two sides are kept as they were written.
   pub readonly right: Expression,
   pub readonly equation: Equation,
 }
 
-// Reads respelled text, or fails with why it isn't a linear equation.
-pub fn read_line(text: Str) -> Line {
+// Fails with the reason if what was typed isn't a linear equation.
+pub fn read_line(typed: Str) -> Line {
+  text = notation.respell(typed)
   (left, right) = notation.parse(text)
   equation = Equation { left: linear.collect(left), right: linear.collect(right) }
-  Line { left, right, equation }
+  Line { text, left, right, equation }
 }
 
 // Whether x stands alone, opposite a number with nothing left to work out.
