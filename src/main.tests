@@ -6,7 +6,9 @@ with scenarios
 
 const amina = "+254700000001"
 const baraka = "+254700000002"
-const welcome = "Karibu! Solve for x. Send one line of working in each text. Q1: 5x + 6 = 41"
+
+const welcome =
+  "Karibu! Solve for x. Send one line of working in each text, or HELP. Q1: 5x + 6 = 41"
 
 fn with_server(scenario: fn()) {
   scenarios.run(main, settings: ["--listen", "127.0.0.1:8090"], scenario)
@@ -20,7 +22,7 @@ fn relay(connection: Str, phone: Str, text: Str) -> Text? {
 
 // Returns the line that the pupil is asked to go on from.
 fn place(connection: Str, phone: Str) -> Text? {
-  (try relay(connection, phone, "?")).cut_text("Go on from: ").1
+  (try relay(connection, phone, "REPEAT")).cut_text("Go on from: ").1
 }
 
 test "each pupil keeps their own place, even after a power failure" {
@@ -59,7 +61,8 @@ test "a step that can't be saved gets an apology" {
   with_server(() => {
     expect relay("gateway", amina, "hi") == welcome
     set_disk_fault(:full)
-    expect relay("gateway", amina, "5x = 35") == "Sorry, we may have missed that text."
+    expect relay("gateway", amina, "5x = 35")
+      == "Sorry, we may have missed that text. Send REPEAT in a while to see where you are."
 
     set_disk_fault(:ok)
     expect place("gateway", amina) == "5x + 6 = 41"

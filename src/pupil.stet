@@ -31,17 +31,42 @@ pub fn Pupil.new() -> Pupil { Pupil { question: 1, problem: Work(course.problem(
 
 pub fn Pupil.current_work(self) -> Work { @practice else @problem }
 
+// The words that a pupil can send in place of a line.
+type Command = help | repeat | skip
+
 // What came of a text, for the reply to put into words.
 pub type Event =
   | enrolled
+  | asked_for_help
+  | asked_to_repeat
+  | skipped_problem
+  | skipped_practice
   | unreadable(Unreadable)
   | on_problem(Mark)
   | on_practice(Mark)
   | too_soon  // a good line for the problem, sent during practice
 
 pub fn Pupil.receive(edit self, text: Str) -> Event {
+  word = notation.respell(text).trim_suffix(".")
+  if Command.from_name(word) is some(command) { return @obey(command) }
+
   sent = working.read_line(text) catch reason { return :unreadable(reason) }
   if @practice is some(work) { @step_in_practice(work, sent) } else { @step_in_problem(sent) }
+}
+
+fn Pupil.obey(edit self, command: Command) -> Event {
+  match command {
+    :help => :asked_for_help
+    :repeat => :asked_to_repeat
+    :skip if @practice is none => {
+      @move_on()
+      :skipped_problem
+    }
+    :skip => {
+      @practice = none
+      :skipped_practice
+    }
+  }
 }
 
 fn Pupil.step_in_problem(edit self, sent: Line) -> Event {

@@ -46,6 +46,20 @@ test "a pupil who mends their slip during practice isn't called wrong" {
     == "That's good for Q1, so send it again after this. Practice, go on from: x + 1 = 5"
 }
 
+test "HELP and REPEAT say where the pupil is" {
+  var learner = Pupil()
+  _ = say(edit learner, "5x = 35")
+  expect say(edit learner, " Help. ").ends_with("Or send REPEAT or SKIP. Go on from: 5x = 35")
+  expect say(edit learner, "REPEAT") == "Q1: 5x + 6 = 41. Go on from: 5x = 35"
+}
+
+test "SKIP leaves the practice if there is one, and otherwise the problem" {
+  var learner = Pupil()
+  for text in ["5x = 35", "x = 30"] { _ = say(edit learner, text) }
+  expect say(edit learner, "skip") == "Skipped. Back to Q1. Go on from: 5x = 35"
+  expect say(edit learner, "skip") == "Skipped. Q2: 5x + 2 = 12"
+}
+
 test "a line or a term that's too long for the reply is left out, and still counts" {
   var learner = Pupil()
   huge = "1{"0".repeat(200)}"

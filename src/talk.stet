@@ -34,7 +34,7 @@ fn answer(incoming: Incoming) -> Message {
     (state, _) => state.answer(incoming.phone, incoming.text),
   ) catch e {
     Log.line("can't save a pupil's work: {e}")
-    "Sorry, we may have missed that text."
+    "Sorry, we may have missed that text. Send REPEAT in a while to see where you are."
   }
 }
 
