@@ -1,6 +1,9 @@
 // These tests run the real main on a simulated network, disk and clock.
 import tasks
-import server/scenarios { checkpoint, power_loss, send_sigterm, set_disk_fault, start, write_bytes }
+import server/scenarios {
+  checkpoint, close, power_loss, send_sigterm, set_disk_fault, start, write_bytes,
+  write_bytes_until,
+}
 
 with scenarios
 
@@ -10,14 +13,29 @@ const baraka = "+254700000002"
 const welcome =
   "Karibu! Solve for x. Send one line of working in each text, or HELP. Q1: 5x + 6 = 41"
 
+const token = "a-token-that-is-only-for-tests"
+
 fn with_server(scenario: fn()) {
-  scenarios.run(main, settings: ["--listen", "127.0.0.1:8090"], scenario)
+  scenarios.run(main, settings: ["TOKENS=gateway:{token}", "--listen", "127.0.0.1:8090"], scenario)
 }
 
-// Relays a pupil's text on the named connection, and returns the reply to that pupil, if any.
+// Signs in on the named connection, relays a pupil's text, and returns the reply, if any.
 fn relay(connection: Str, phone: Str, text: Str) -> Text? {
-  line = write_bytes(connection, "{phone} {text}\n", 10s).bytes().utf8_lossy()
-  (try line.strip_prefix("{phone} ")).strip_suffix("\n")
+  reply = exchange(connection, "{phone} {text}\n", 1)
+  close(connection)
+  (try reply.strip_prefix("OK\n{phone} ")).strip_suffix("\n")
+}
+
+// Signs in, sends the lines, and waits for that many replies. The connection stays open.
+fn exchange(connection: Str, lines: [u8], reply_count: Int) -> Text {
+  request = concat(["AUTH {token}\n", lines])
+  reply = write_bytes_until(
+    connection,
+    request,
+    10s,
+    so_far => so_far.bytes().count(byte => byte == '\n') > reply_count,
+  )
+  reply.bytes().utf8_lossy()
 }
 
 // Returns the line that the pupil is asked to go on from.
@@ -69,17 +87,39 @@ test "a step that can't be saved gets an apology" {
   })
 }
 
+test "a client without the token can't speak for a pupil" {
+  with_server(() => {
+    expect relay("gateway", amina, "hi") == welcome
+    reply = write_bytes("stranger", "{each("", "AUTH \n", "AUTH guess\n")}{amina} SKIP\n", 1s)
+    expect reply.bytes() == "ERR sign in\n"
+    expect reply.is_closed()
+    expect place("gateway", amina) == "5x + 6 = 41"
+  })
+}
+
+test "one pupil's broken or endless text doesn't hold up the next on the connection" {
+  with_server(() => {
+    expect relay("gateway", amina, "hi") == welcome
+    lines = concat(["{amina} x=", [0xff], "\n{amina} {"é".repeat(255 * 153)}\r\n{baraka} hi\n"])
+    [_, broken, endless, next] =
+      exchange("gateway", lines, 3).lines() else panic("a reply is missing")
+    expect broken.starts_with("{amina} I can't read that.")
+    expect endless.starts_with("{amina} That's too long for me.")
+    expect next == "{baraka} {welcome}"
+  })
+}
+
 test "a line with no phone number closes the connection, and the lines after it aren't read" {
   with_server(() => {
-    reply = write_bytes("gateway", "x = 4\n{amina} hi\n", 1s)
-    expect reply.bytes() == "ERR bad line\n"
+    reply = write_bytes("gateway", "AUTH {token}\nx = 4\n{amina} hi\n", 1s)
+    expect reply.bytes() == "OK\nERR bad line\n"
     expect reply.is_closed()
   })
 }
 
 test "a shutdown doesn't wait for an idle gateway" {
   with_server(() => {
-    expect relay("gateway", amina, "hi") is not none
+    expect exchange("gateway", "{amina} hi\n", 1) == "OK\n{amina} {welcome}\n"
     since = checkpoint()
     send_sigterm()
     expect since.exit_codes() == [0]

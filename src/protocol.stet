@@ -1,5 +1,8 @@
 // The lines that the SMS gateway sends.
 
+// Reads "AUTH TOKEN", and returns the token.
+pub fn parse_sign_in(line: [u8]) -> Text? { (try line.utf8()).strip_prefix("AUTH ") }
+
 // A number in international form, so that each pupil has just one spelling.
 pub type Phone = Text where is_international(it)
 

@@ -1,5 +1,7 @@
 // Handles one gateway's connection. A text gets its reply only once the pupil's work is on disk.
 import net
+import server/auth_throttle
+import server/config
 import server/listener
 import server/rules
 import ./protocol { Incoming }
@@ -8,6 +10,7 @@ import ./state { database }
 
 // This is more than the 255 parts of the longest text that a phone can send.
 const max_line_size = 128 << 10
+const max_sign_in_size = 1_024
 
 pub const options: listener.Options = listener.Options {
   idle_timeout: 10m,
@@ -17,12 +20,26 @@ pub const options: listener.Options = listener.Options {
   memory_per_connection: 8 * max_line_size,
 }
 
-pub fn handle_connection(edit connection: listener.Connection) {
+pub fn handle_connection(edit connection: listener.Connection, tokens: config.Tokens) {
+  // A gateway can speak for any pupil, so it has to sign in first.
+  token = protocol.parse_sign_in(connection.read_line(max_sign_in_size))
+    else return connection.send("ERR sign in\n")
+  match auth_throttle.verify_token_text(connection.socket, token, tokens) {
+    :valid(_) => {
+      connection.send("OK\n")
+      answer_texts(edit connection)
+    }
+    :invalid => connection.send("ERR sign in\n")
+    :try_later => connection.send("ERR busy\n")
+  }
+}
+
+fn answer_texts(edit connection: listener.Connection) {
   loop {
     connection.mark_idle()  // A shutdown doesn't wait for a connection that is between requests.
     line = connection.read_line(max_line_size)
 
-    // A bad line closes the connection, since the client may be speaking some other protocol.
+    // A bad line closes the connection, since it may be the rest of a text that was split.
     incoming = protocol.parse_incoming(line) else return connection.send("ERR bad line\n")
     connection.send("{incoming.phone} {answer(incoming)}\n")
   }
