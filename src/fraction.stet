@@ -1,12 +1,21 @@
 // Exact fractions of any size.
 import big { Integer }
+import ./ratio { Ratio }
 
 // A fraction isn't kept in lowest terms, so compare two with `equals` and not with `==`. Its digits
 // only grow in proportion to the length of the line that it came from.
 pub type Fraction { numerator: Integer, denominator: Integer }
   where not denominator.negative and not denominator.is_zero()
 
+pub spec fn Fraction.exact(self) -> Ratio {
+  claim result.bottom > 0
+
+  Ratio { top: @numerator.value(), bottom: @denominator.value() }
+}
+
 pub fn Fraction.new(whole: Int) -> Fraction {
+  claim result.exact() == Ratio { top: whole, bottom: 1 }
+
   Fraction { numerator: Integer.from_int(whole), denominator: Integer.from_int(1) }
 }
 
@@ -18,19 +27,29 @@ pub fn parse_decimal(text: Str) -> Fraction? {
   Fraction { numerator: digits.to_integer(), denominator: Integer.from_int(10).pow(places.size) }
 }
 
-pub fn Fraction.is_zero(self) -> Bool { @numerator.is_zero() }
+pub fn Fraction.is_zero(self) -> Bool {
+  claim result == (@exact().top == 0)
+
+  @numerator.is_zero()
+}
 
 pub fn Fraction.is_negative(self) -> Bool { @numerator.negative }
 
 pub fn Fraction.equals(self, other: Fraction) -> Bool {
+  claim result == @exact().equals(other.exact())
+
   @numerator.mul(other.denominator).compare(other.numerator.mul(@denominator)) == 0
 }
 
 pub fn Fraction.negated(self) -> Fraction {
+  claim result.exact() == @exact().negated()
+
   Fraction { numerator: @numerator.neg(), denominator: @denominator }
 }
 
 pub fn Fraction.plus(self, other: Fraction) -> Fraction {
+  claim result.exact() == @exact().plus(other.exact())
+
   Fraction {
     numerator: @numerator.mul(other.denominator).add(other.numerator.mul(@denominator)),
     denominator: @denominator.mul(other.denominator),
@@ -38,6 +57,8 @@ pub fn Fraction.plus(self, other: Fraction) -> Fraction {
 }
 
 pub fn Fraction.times(self, other: Fraction) -> Fraction {
+  claim result.exact() == @exact().times(other.exact())
+
   Fraction {
     numerator: @numerator.mul(other.numerator),
     denominator: @denominator.mul(other.denominator),
@@ -46,6 +67,9 @@ pub fn Fraction.times(self, other: Fraction) -> Fraction {
 
 // Zero has none.
 pub fn Fraction.reciprocal(self) -> Fraction? {
+  claim (result is none) == (@exact().top == 0)
+  claim if result is some(inverse) { inverse.exact().equals(@exact().reciprocal()) }
+
   if @is_zero() { return none }
   Fraction {
     numerator: if @is_negative() { @denominator.neg() } else { @denominator },

@@ -65,6 +65,7 @@ fn parse_side(text: Str) -> Expression {
 }
 
 fn parse_sum(edit input: Scanner) -> Expression {
+  // allow(may-not-terminate): each level reads a character, and a line has max_line_size at most.
   var total = parse_term(edit input)
   loop {
     if input.eat_token("+") {
