@@ -1,9 +1,22 @@
 // Linear expressions and equations, with their terms collected.
+part lemmas/linear
+
 import ./fraction { Fraction }
 import ./notation { Expression, Unreadable }
+import ./ratio { Ratio }
 
 // coefficient * x + constant
 pub data Linear { coefficient: Fraction, constant: Fraction }
+
+pub spec fn Linear.at(self, x: Ratio) -> Ratio {
+  @coefficient.exact().times(x).plus(@constant.exact())
+}
+
+pub spec fn Linear.agrees_with(self, expression: Expression) -> Bool {
+  every x: Ratio {
+    if x.is_defined() { @at(x).equals(expression.at(x)) }
+  }
+}
 
 pub fn number(constant: Fraction) -> Linear { Linear { coefficient: Fraction(0), constant } }
 
@@ -22,10 +35,24 @@ pub fn Linear.equals(self, other: Linear) -> Bool {
 }
 
 pub fn Linear.negated(self) -> Linear {
+  claim every x: Ratio { result.at(x) == @at(x).negated() }
+
   Linear { coefficient: @coefficient.negated(), constant: @constant.negated() }
 }
 
 pub fn Linear.plus(self, other: Linear) -> Linear {
+  claim every x: Ratio {
+    if x.is_defined() { result.at(x).equals(@at(x).plus(other.at(x))) }
+  } by {
+    ratio.like_terms_collect(
+      @coefficient.exact(),
+      @constant.exact(),
+      other.coefficient.exact(),
+      other.constant.exact(),
+      x,
+    )
+  }
+
   Linear {
     coefficient: @coefficient.plus(other.coefficient),
     constant: @constant.plus(other.constant),
@@ -35,6 +62,12 @@ pub fn Linear.plus(self, other: Linear) -> Linear {
 pub fn Linear.minus(self, other: Linear) -> Linear { @plus(other.negated()) }
 
 pub fn Linear.times(self, factor: Fraction) -> Linear {
+  claim every x: Ratio {
+    if x.is_defined() { result.at(x).equals(@at(x).times(factor.exact())) }
+  } by {
+    ratio.factor_distributes(@coefficient.exact(), @constant.exact(), factor.exact(), x)
+  }
+
   Linear { coefficient: @coefficient.times(factor), constant: @constant.times(factor) }
 }
 
@@ -61,38 +94,83 @@ fn x_term_text(coefficient: Fraction) -> Text {
 
 // Multiplies out an expression and collects its terms.
 pub fn collect(expression: Expression) -> Linear {
+  claim if succeeds { result.agrees_with(expression) }
+  claim if expression.is_plainly_linear() { succeeds }
+  claim if succeeds and result.has_x() { expression.mentions_x() }
+
   match expression {
     :number(value) | :mixed_number(value) => number(value)
     :unknown => x_times(Fraction(1))
     :negated(inner) => collect(inner).negated()
-    :sum(a, b) => collect(a).plus(collect(b))
-    :product(a, b) => multiply(collect(a), collect(b))
-    :quotient(a, b) => divide(collect(a), collect(b))
+    :sum(a, b) => {
+      (first, second) = (collect(a), collect(b))
+      proof sum_keeps_value(first, second, a, b)
+      first.plus(second)
+    }
+    :product(a, b) => {
+      (first, second) = (collect(a), collect(b))
+      if not second.has_x() {
+        proof product_keeps_value(first, second, a, b)
+        first.times(second.constant)
+      } else if not first.has_x() {
+        proof product_keeps_value(second, first, b, a)
+        second.times(first.constant)
+      } else {
+        fail Unreadable.not_linear
+      }
+    }
+    :quotient(a, b) => {
+      (dividend, divisor) = (collect(a), collect(b))
+      if divisor.has_x() { fail Unreadable.not_linear }
+      proof zero_is_found(divisor, b)
+      inverse = divisor.constant.reciprocal() else fail Unreadable.divides_by_zero
+      proof quotient_keeps_value(dividend, divisor, inverse, a, b)
+      dividend.times(inverse)
+    }
   }
-}
-
-fn multiply(a: Linear, b: Linear) -> Linear {
-  if not b.has_x() { return a.times(b.constant) }
-  if not a.has_x() { return b.times(a.constant) }
-  fail Unreadable.not_linear
-}
-
-fn divide(a: Linear, b: Linear) -> Linear {
-  if b.has_x() { fail Unreadable.not_linear }
-  a.times(b.constant.reciprocal() else fail Unreadable.divides_by_zero)
 }
 
 pub data Equation { left: Linear, right: Linear }
 
+pub spec fn Equation.holds_at(self, x: Ratio) -> Bool { @left.at(x).equals(@right.at(x)) }
+
+pub spec fn Equation.holds_only_at(self, root: Ratio) -> Bool {
+  every x: Ratio {
+    if x.is_defined() { @holds_at(x) == x.equals(root) }
+  }
+}
+
 // This is none if the x terms cancel, since then either every number is a solution or none is.
 pub fn Equation.solution(self) -> Fraction? {
+  claim if result is some(root) { @holds_only_at(root.exact()) }
+  claim if result is none {
+    every x: Ratio {
+      if x.is_defined() { not @holds_only_at(x) }
+    }
+  }
+
   difference = @left.minus(@right)
-  difference.constant.negated().times(try difference.coefficient.reciprocal())
+  inverse = difference.coefficient.reciprocal() else {
+    prove every x: Ratio {
+      if x.is_defined() { not @holds_only_at(x) }
+    } by {
+      no_lone_root(self, x)
+    }
+
+    return none
+  }
+
+  proof root_is_found(self, inverse)
+  difference.constant.negated().times(inverse)
 }
 
 pub fn Equation.is_always_true(self) -> Bool { @left.equals(@right) }
 
 // Whether both have exactly one solution, and it's the same one.
 pub fn Equation.has_same_solution(self, other: Equation) -> Bool {
+  claim result == any root: Ratio {
+    root.is_defined() and @holds_only_at(root) and other.holds_only_at(root)
+  }
+
   @solution() is some(mine) and other.solution() is some(theirs) and mine.equals(theirs)
 }

@@ -1,6 +1,7 @@
 // Reads a line of algebra, as a pupil would type it on a phone.
 import scan { Scanner }
 import ./fraction { Fraction }
+import ./ratio { Ratio }
 
 // This is over six text messages. It bounds the size of numbers and the depth of brackets.
 const max_line_size = 1_000
@@ -13,6 +14,43 @@ pub type Expression =
   | sum(Expression, Expression)
   | product(Expression, Expression)
   | quotient(Expression, Expression)
+
+// What the expression comes to when a number is put in for x.
+pub spec fn Expression.at(self, x: Ratio) -> Ratio {
+  match self {
+    :number(value) | :mixed_number(value) => value.exact()
+    :unknown => x
+    :negated(inner) => inner.at(x).negated()
+    :sum(a, b) => a.at(x).plus(b.at(x))
+    :product(a, b) => a.at(x).times(b.at(x))
+    :quotient(a, b) => a.at(x).times(b.at(x).reciprocal())
+  }
+}
+
+pub spec fn Expression.mentions_x(self) -> Bool {
+  match self {
+    :number(_) | :mixed_number(_) => false
+    :unknown => true
+    :negated(inner) => inner.mentions_x()
+    :sum(a, b) | :product(a, b) | :quotient(a, b) => a.mentions_x() or b.mentions_x()
+  }
+}
+
+pub spec fn Expression.is_nonzero_number(self) -> Bool {
+  not @mentions_x() and @at(ratio.zero()).top != 0
+}
+
+// It never multiplies x by x, and never divides by x or by 0.
+pub spec fn Expression.is_plainly_linear(self) -> Bool {
+  match self {
+    :number(_) | :mixed_number(_) | :unknown => true
+    :negated(inner) => inner.is_plainly_linear()
+    :sum(a, b) => a.is_plainly_linear() and b.is_plainly_linear()
+    :product(a, b) =>
+      a.is_plainly_linear() and b.is_plainly_linear() and not (a.mentions_x() and b.mentions_x())
+    :quotient(a, b) => a.is_plainly_linear() and b.is_plainly_linear() and b.is_nonzero_number()
+  }
+}
 
 // Why a line can't be read as a linear equation.
 pub type Unreadable =

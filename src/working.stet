@@ -9,6 +9,7 @@ pub type Line {
   pub readonly right: Expression,
   pub readonly equation: Equation,
 }
+  claim @equation.left.agrees_with(@left) and @equation.right.agrees_with(@right)
 
 // Fails with the reason if what was typed isn't a linear equation.
 pub fn read_line(typed: Str) -> Line {
