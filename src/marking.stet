@@ -1,6 +1,7 @@
 // Decides what one line of working is worth.
 import ./linear { Equation }
-import ./slips { Diagnosis }
+import ./ratio { Ratio }
+import ./slips { Diagnosis, Slip }
 import ./working { Line }
 
 pub type Mark =
@@ -12,6 +13,15 @@ pub type Mark =
 
 // Only the exercise decides whether a line is good. The last good line just explains a bad one.
 pub fn mark(exercise: Equation, last_good: Line, sent: Line) -> Mark {
+  claim (result is :solved | :good_step) == any root: Ratio {
+    root.is_defined() and sent.equation.holds_only_at(root) and exercise.holds_only_at(root)
+  }
+
+  claim if result is :slipped(diagnosis) { slips.gives(diagnosis.slip, last_good, sent.equation) }
+  claim if result is :wrong | :always_true {
+    every slip in Slip.all { not slips.gives(slip, last_good, sent.equation) }
+  }
+
   if sent.equation.has_same_solution(exercise) {
     return if sent.is_answer() { :solved } else { :good_step }
   }

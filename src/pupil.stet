@@ -31,6 +31,10 @@ pub fn Pupil.new() -> Pupil { Pupil { question: 1, problem: Work(course.problem(
 
 pub fn Pupil.current_work(self) -> Work { @practice else @problem }
 
+spec fn Pupil.is_at_place_of(self, other: Pupil) -> Bool {
+  @question == other.question and @problem == other.problem
+}
+
 // The words that a pupil can send in place of a line.
 type Command = help | repeat | skip
 
@@ -47,6 +51,19 @@ pub type Event =
   | too_soon  // a good line for the problem, sent during practice
 
 pub fn Pupil.receive(edit self, text: Str) -> Event {
+  // Neither a slip nor anything that's sent during practice can lose the pupil's place.
+  claim if old @practice is not none or @practice is not none { @is_at_place_of(old self) }
+  claim @is_at_place_of(old self)
+    or result is :on_problem(:good_step) | :on_problem(:solved) | :skipped_problem
+
+  // A slip in the problem starts a detour, and solving or skipping the practice ends it.
+  claim (@practice is not none)
+    == if old @practice is none {
+      result is :on_problem(:slipped(_))
+    } else {
+      result is not :on_practice(:solved) | :skipped_practice
+    }
+
   word = notation.respell(text).trim_suffix(".")
   if Command.from_name(word) is some(command) { return @obey(command) }
 

@@ -1,5 +1,7 @@
 // The words of every reply. Each is a remark on the pupil's text, and then what to work on next.
 // The parts have sizes that add up to one message, so nothing is ever cut short.
+must only panic explicitly
+
 import ./notation { Unreadable }
 import ./pupil { Event, Pupil }
 import ./slips { Diagnosis, Slip }

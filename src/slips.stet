@@ -23,7 +23,16 @@ pub data Outcome { term: Linear, left: Linear, right: Linear }
 
 pub data Diagnosis { slip: Slip, term: Linear }
 
+pub spec fn gives(slip: Slip, before: Line, sent: Equation) -> Bool {
+  any outcome in apply(slip, before) { outcome.reproduces(sent) }
+}
+
 pub fn diagnose(before: Line, sent: Equation) -> Diagnosis? {
+  claim if result is some(diagnosis) { gives(diagnosis.slip, before, sent) }
+  claim if result is none {
+    every slip in Slip.all { not gives(slip, before, sent) }
+  }
+
   for slip in Slip.all {
     matching = apply(slip, before).filter(outcome => outcome.reproduces(sent))
     same_way_round = matching.first_where(outcome => outcome.left.equals(sent.left))

@@ -2,6 +2,7 @@
 import ./fraction { Fraction }
 import ./linear { Equation }
 import ./notation { Expression }
+import ./ratio { Ratio }
 
 pub type Line {
   pub readonly text: Text,
@@ -10,6 +11,19 @@ pub type Line {
   pub readonly equation: Equation,
 }
   claim @equation.left.agrees_with(@left) and @equation.right.agrees_with(@right)
+
+// The collected equation has just the solutions of the line as it was written.
+pub proof fn solutions_are_kept(line: Line, x: Ratio) {
+  require x.is_defined()
+  claim line.equation.holds_at(x) == line.left.at(x).equals(line.right.at(x))
+
+  ratio.comparisons_agree(
+    line.equation.left.at(x),
+    line.equation.right.at(x),
+    line.left.at(x),
+    line.right.at(x),
+  )
+}
 
 // Fails with the reason if what was typed isn't a linear equation.
 pub fn read_line(typed: Str) -> Line {

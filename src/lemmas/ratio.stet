@@ -8,6 +8,19 @@ pub proof fn equality_chains(a: Ratio, b: Ratio, c: Ratio) {
   claim a.equals(c)
 }
 
+pub proof fn comparisons_agree(a: Ratio, b: Ratio, same_a: Ratio, same_b: Ratio) {
+  require a.equals(same_a), b.equals(same_b)
+  claim a.equals(b) == same_a.equals(same_b)
+
+  if a.equals(b) {
+    equality_chains(same_a, a, b)
+    equality_chains(same_a, b, same_b)
+  } else if same_a.equals(same_b) {
+    equality_chains(a, same_a, same_b)
+    equality_chains(a, same_b, b)
+  }
+}
+
 pub proof fn sums_agree(a: Ratio, b: Ratio, same_a: Ratio, same_b: Ratio) {
   require a.equals(same_a), b.equals(same_b)
   claim a.plus(b).equals(same_a.plus(same_b))
