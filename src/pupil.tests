@@ -1,0 +1,49 @@
+import ./slips { Slip }
+
+// What a pupil might do next.
+type Move =
+  | make_slip(Slip, u8)
+  | scale(u8)
+  | add_x_term(i8)
+  | answer
+  | command(Command)
+  | press_keys(List<u8>, List<u8>)
+  | chat(Text)
+
+const keys: List<Text> = [
+  "x", "X", "2", "0", ".", " ", "1/2", "+", "−", "×", "/", "(x-1)", "[", ")",
+]
+
+fn typed(presses: [u8]) -> Text { presses.map(key => keys[Int(key) % keys.size]).join("") }
+
+fn text_for(move: Move, work: Work) -> Text {
+  line = reread(work.last_good)
+  (left, right) = (line.equation.left, line.equation.right)
+  match move {
+    :make_slip(slip, choice) => {
+      outcomes = slips.apply(slip, line)
+      if outcomes.is_empty() { return "" }
+      outcome = outcomes[Int(choice) % outcomes.size]
+      "{outcome.left} = {outcome.right}"
+    }
+    :scale(factor) => "-{factor}({left}) = ({right})(-{factor})"
+    :add_x_term(count) => "{left} + {count}x = {right} + {count}x"
+    :answer => "x = {line.equation.solution() else panic("a good line has a solution")}"
+    :command(command) => command.name
+    :press_keys(before, after) => "{typed(before)}={typed(after)}"
+    :chat(text) => text
+  }
+}
+
+test "whatever a pupil sends, they can still finish the problem from their last good line" (
+  moves: List<Move>,
+) {
+  var learner = Pupil()
+  for move in moves { _ = learner.receive(text_for(move, learner.current_work())) }
+
+  if learner.practice is some(work) {
+    expect learner.receive(text_for(:answer, work)) is :on_practice(:solved)
+  }
+
+  expect learner.receive(text_for(:answer, learner.problem)) is :on_problem(:solved)
+}
