@@ -122,7 +122,6 @@ pub fn collect(expression: Expression) -> Linear {
     :quotient(a, b) => {
       (dividend, divisor) = (collect(a), collect(b))
       if divisor.has_x() { fail Unreadable.not_linear }
-      proof zero_is_found(divisor, b)
       inverse = divisor.constant.reciprocal() else fail Unreadable.divides_by_zero
       proof quotient_keeps_value(dividend, divisor, inverse, a, b)
       dividend.times(inverse)

@@ -6,30 +6,16 @@ part of linear
 proof fn sum_keeps_value(first: Linear, second: Linear, a: Expression, b: Expression) {
   require first.agrees_with(a), second.agrees_with(b)
   claim first.plus(second).agrees_with(:sum(a, b))
-
-  total = first.plus(second)
-  prove every x: Ratio {
-    if x.is_defined() { total.at(x).equals(a.at(x).plus(b.at(x))) }
-  } by {
-    ratio.sums_agree(first.at(x), second.at(x), a.at(x), b.at(x))
-    ratio.equality_chains(total.at(x), first.at(x).plus(second.at(x)), a.at(x).plus(b.at(x)))
-  }
 }
 
 proof fn is_its_constant(collected: Linear, expression: Expression, x: Ratio) {
   require collected.agrees_with(expression), not collected.has_x(), x.is_defined()
   claim collected.constant.exact().equals(expression.at(x))
-
-  ratio.zero_x_vanishes(collected.coefficient.exact(), collected.constant.exact(), x)
-  ratio.equality_chains(collected.constant.exact(), collected.at(x), expression.at(x))
 }
 
 proof fn scaling_keeps_value(scaled: Ratio, value: Ratio, factor: Ratio, a: Ratio, b: Ratio) {
   require scaled.equals(value.times(factor)), value.equals(a), factor.equals(b)
   claim scaled.equals(a.times(b))
-
-  ratio.products_agree(value, factor, a, b)
-  ratio.equality_chains(scaled, value.times(factor), a.times(b))
 }
 
 proof fn product_keeps_value(scaled: Linear, factor: Linear, a: Expression, b: Expression) {
@@ -38,21 +24,12 @@ proof fn product_keeps_value(scaled: Linear, factor: Linear, a: Expression, b: E
   claim scaled.times(factor.constant).agrees_with(:product(b, a))
 
   product = scaled.times(factor.constant)
-  prove every x: Ratio { a.at(x).times(b.at(x)) == b.at(x).times(a.at(x)) }
   prove every x: Ratio {
     if x.is_defined() { product.at(x).equals(a.at(x).times(b.at(x))) }
   } by {
     is_its_constant(factor, b, x)
     scaling_keeps_value(product.at(x), scaled.at(x), factor.constant.exact(), a.at(x), b.at(x))
   }
-}
-
-proof fn zero_is_found(collected: Linear, expression: Expression) {
-  require collected.agrees_with(expression), not collected.has_x()
-  claim if expression.is_nonzero_number() { collected.constant.exact().top != 0 }
-
-  is_its_constant(collected, expression, ratio.zero())
-  ratio.zeros_agree(collected.constant.exact(), expression.at(ratio.zero()))
 }
 
 proof fn quotient_keeps_value(
@@ -73,7 +50,6 @@ proof fn quotient_keeps_value(
   } by {
     is_its_constant(divisor, b, x)
     ratio.reciprocals_agree(constant, b.at(x))
-    ratio.equality_chains(inverse.exact(), constant.reciprocal(), b.at(x).reciprocal())
     scaling_keeps_value(
       quotient.at(x),
       dividend.at(x),
@@ -91,7 +67,6 @@ proof fn holds_where_difference_is_zero(equation: Equation, x: Ratio) {
   claim equation.holds_at(x) == (equation.left.minus(equation.right).at(x).top == 0)
 
   (left, right) = (equation.left.at(x), equation.right.at(x))
-  ratio.equals_leave_no_difference(left, right)
   ratio.zeros_agree(equation.left.minus(equation.right).at(x), left.plus(right.negated()))
 }
 
@@ -104,15 +79,12 @@ proof fn root_is_found(equation: Equation, inverse: Fraction) {
 
   (a, b) = (difference.coefficient.exact(), difference.constant.exact())
   found = b.negated().times(inverse.exact())
-  root = b.negated().times(a.reciprocal())
   ratio.products_agree(b.negated(), inverse.exact(), b.negated(), a.reciprocal())
   prove every x: Ratio {
     if x.is_defined() { equation.holds_at(x) == x.equals(found) }
   } by {
     holds_where_difference_is_zero(equation, x)
     ratio.one_root(a, b, x)
-    if x.equals(found) { ratio.equality_chains(x, found, root) }
-    if x.equals(root) { ratio.equality_chains(x, root, found) }
   }
 }
 
@@ -135,5 +107,4 @@ proof fn no_lone_root(equation: Equation, x: Ratio) {
   }
 
   prove equation.holds_at(x) == equation.holds_at(next)
-  prove x.equals(x) and not next.equals(x)
 }

@@ -3,27 +3,9 @@ part of ratio
 
 // ## Equal ratios can stand in for each other
 
-pub proof fn equality_chains(a: Ratio, b: Ratio, c: Ratio) {
-  require a.equals(b), b.equals(c)
-  claim a.equals(c)
-}
-
 pub proof fn comparisons_agree(a: Ratio, b: Ratio, same_a: Ratio, same_b: Ratio) {
   require a.equals(same_a), b.equals(same_b)
   claim a.equals(b) == same_a.equals(same_b)
-
-  if a.equals(b) {
-    equality_chains(same_a, a, b)
-    equality_chains(same_a, b, same_b)
-  } else if same_a.equals(same_b) {
-    equality_chains(a, same_a, same_b)
-    equality_chains(a, same_b, b)
-  }
-}
-
-pub proof fn sums_agree(a: Ratio, b: Ratio, same_a: Ratio, same_b: Ratio) {
-  require a.equals(same_a), b.equals(same_b)
-  claim a.plus(b).equals(same_a.plus(same_b))
 }
 
 pub proof fn products_agree(a: Ratio, b: Ratio, same_a: Ratio, same_b: Ratio) {
@@ -68,11 +50,6 @@ pub proof fn factor_distributes(a: Ratio, b: Ratio, factor: Ratio, x: Ratio) {
 pub proof fn zero_x_vanishes(a: Ratio, b: Ratio, x: Ratio) {
   require a.is_defined(), b.is_defined(), x.is_defined(), a.top == 0
   claim b.equals(a.times(x).plus(b))
-}
-
-pub proof fn equals_leave_no_difference(a: Ratio, b: Ratio) {
-  require a.is_defined(), b.is_defined()
-  claim a.equals(b) == (a.plus(b.negated()).top == 0)
 }
 
 pub proof fn one_root(a: Ratio, b: Ratio, x: Ratio) {
