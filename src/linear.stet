@@ -18,6 +18,11 @@ pub spec fn Linear.agrees_with(self, expression: Expression) -> Bool {
   }
 }
 
+pub spec fn Linear.has_terms_of(self, other: Linear) -> Bool {
+  @coefficient.exact().equals(other.coefficient.exact())
+    and @constant.exact().equals(other.constant.exact())
+}
+
 pub fn number(constant: Fraction) -> Linear { Linear { coefficient: Fraction(0), constant } }
 
 pub fn x_times(coefficient: Fraction) -> Linear { Linear { coefficient, constant: Fraction(0) } }

@@ -15,7 +15,8 @@ pub fn reply(event: Event, learner: Pupil) -> Message {
   match event {
     :enrolled =>
       "Karibu! Solve for x. Send one line of working in each text, or HELP. {pose(learner)}"
-    :asked_for_help => "Send one equation per text until x is alone. * is times, / is divide. Or send REPEAT or SKIP. {go_on}"
+    :asked_for_help =>
+      "Send one equation per text until x is alone. Use * and /. Or send REPEAT or SKIP. {go_on}"
     :asked_to_repeat => "{pose(learner)}. {go_on}"
     :skipped_problem => "Skipped. {pose(learner)}"
     :skipped_practice => "Skipped. Back to Q{learner.question}. {go_on}"

@@ -45,6 +45,10 @@ pub fn diagnose(before: Line, sent: Equation) -> Diagnosis? {
 
 // It isn't enough to have the same solution, since many unrelated mistakes share one.
 pub fn Outcome.reproduces(self, sent: Equation) -> Bool {
+  spec same_way_round = @left.has_terms_of(sent.left) and @right.has_terms_of(sent.right)
+  spec other_way_round = @left.has_terms_of(sent.right) and @right.has_terms_of(sent.left)
+  claim result == (same_way_round or other_way_round)
+
   (@left.equals(sent.left) and @right.equals(sent.right))
     or (@left.equals(sent.right) and @right.equals(sent.left))
 }
