@@ -3,6 +3,7 @@
 ## Open questions
 - **Who connects?** The spec names TCP and text messages, but no gateway. We assume an SMS gateway that relays many pupils' texts, each on a line with its phone number.
 - **When does a slip "reproduce" a line?** We apply it to the pupil's last good line, and compare each side once its terms are collected, either way round. Having the same solution isn't enough. So from `3x + 5 = 20`, both `3x = 20 + 5` and `25 = 3x` are a sign slip, but `x = 25/3` is only called wrong.
+- **Does every wrong step lead to practice?** We assume not. If no known slip explains it, there's nothing to set an exercise about, so the pupil just tries again.
 
 ## Rules that must always hold
 1. If my line is a linear equation with the same solution, it's accepted, whatever method I used. No other line is.
@@ -18,3 +19,6 @@
 - A slip during practice is named, but starts no second detour.
 - A line that's good for the problem, but is sent during practice, is called good and has to be sent again afterward. If a slip in the practice exercise gives that line too, the slip is named instead.
 - A line or a term that's too long to quote is left out of the reply, and never cut short.
+- `1/2x` is half of x. `3x4` is refused, since x may have been meant as "times". So are powers, and a second `=`.
+- `x = 5/2`, `x = 2.5` and `x = 2 1/2` each finish a problem. `x = 10/4` is only a good step.
+- Everyone gets the same problems in the same order: two on each of eight topics, which then come round again with new numbers.
