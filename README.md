@@ -42,7 +42,7 @@ The first text from a number enrolls it. After that, a text is one of these:
 The ten slips that the tutor knows are listed, with examples, at the top of src/slips.stet.
 
 ## What's proved
-- Marking accepts a line exactly when it has one solution and that's the exercise's. Multiplying out, collecting terms and solving are exact for numbers of any size, and refuse nothing that doesn't multiply x by x or divide by x or 0. Reading the pupil's characters, and passing marking the right exercise and last line, are only tested.
+- Marking accepts a line exactly when it has one solution and that's the exercise's. Multiplying out, collecting terms and solving are exact for numbers of any size. They refuse a line only if it multiplies x by x, or divides by x or 0. Reading the pupil's characters, and passing marking the right exercise and last line, are only tested.
 - Marking names a slip only if making it on the last good line gives both sides of the line that was sent, once their terms are collected. It names one whenever a known slip gives a wrong line. What each slip does to a line, and the words for it, are only tested.
 - Neither a slip nor anything sent during practice changes the pupil's problem or their last good line in it. A slip in the problem starts the practice, and only solving or skipping it ends it.
 - Every reply has at most 160 characters, each of which takes one place in a text message. This relies on each exercise having at most 24 such characters, which is checked as it's set.
