@@ -14,7 +14,7 @@
 6. Work that I've had a reply to is never lost, and nobody else's texts change it.
 
 ## Other rules
-- A line isn't linear if it anywhere multiplies x by x or divides by x, even if that would cancel later.
+- A line isn't linear if it anywhere multiplies x by x or divides by x, even if that would cancel, as in `0x*x + x = 7` or `x/(x - x + 1) = 7`. A pupil whose saved last good line is like that can still go on from it.
 - If several slips give the same line, the first in `Slip`'s list is named. A line that took two different slips is only called wrong.
 - A slip during practice is named, but starts no second detour.
 - A line that's good for the problem, but is sent during practice, is called good and has to be sent again afterward. If a slip in the practice exercise gives that line too, the slip is named instead.

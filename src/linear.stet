@@ -101,6 +101,7 @@ fn x_term_text(coefficient: Fraction) -> Text {
 pub fn collect(expression: Expression) -> Linear {
   claim if succeeds { result.agrees_with(expression) }
   claim if expression.is_plainly_linear() { succeeds }
+  claim if succeeds { not expression.divides_by_zero() }
   claim if succeeds and result.has_x() { expression.mentions_x() }
 
   match expression {
@@ -128,6 +129,7 @@ pub fn collect(expression: Expression) -> Linear {
       (dividend, divisor) = (collect(a), collect(b))
       if divisor.has_x() { fail Unreadable.not_linear }
       inverse = divisor.constant.reciprocal() else fail Unreadable.divides_by_zero
+      proof divisor_is_not_zero(divisor, b)
       proof quotient_keeps_value(dividend, divisor, inverse, a, b)
       dividend.times(inverse)
     }

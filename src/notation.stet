@@ -40,6 +40,16 @@ pub spec fn Expression.is_nonzero_number(self) -> Bool {
   not @mentions_x() and @at(ratio.zero()).top != 0
 }
 
+// Whether any divisor in it comes to 0 when x is 0.
+pub spec fn Expression.divides_by_zero(self) -> Bool {
+  match self {
+    :number(_) | :mixed_number(_) | :unknown => false
+    :negated(inner) => inner.divides_by_zero()
+    :sum(a, b) | :product(a, b) => a.divides_by_zero() or b.divides_by_zero()
+    :quotient(a, b) => a.divides_by_zero() or b.divides_by_zero() or b.at(ratio.zero()).top == 0
+  }
+}
+
 // It never multiplies x by x, and never divides by x or by 0.
 pub spec fn Expression.is_plainly_linear(self) -> Bool {
   match self {
@@ -49,6 +59,32 @@ pub spec fn Expression.is_plainly_linear(self) -> Bool {
     :product(a, b) =>
       a.is_plainly_linear() and b.is_plainly_linear() and not (a.mentions_x() and b.mentions_x())
     :quotient(a, b) => a.is_plainly_linear() and b.is_plainly_linear() and b.is_nonzero_number()
+  }
+}
+
+// Whether x is written anywhere in it, even if its x terms come to nothing.
+fn Expression.has_written_x(self) -> Bool {
+  claim result == @mentions_x()
+
+  match self {
+    :number(_) | :mixed_number(_) => false
+    :unknown => true
+    :negated(inner) => inner.has_written_x()
+    :sum(a, b) | :product(a, b) | :quotient(a, b) => b.has_written_x() or a.has_written_x()
+  }
+}
+
+// Whether it anywhere multiplies x by x or divides by x, even if that cancels, as in 0x*x.
+pub fn Expression.misplaces_x(self) -> Bool {
+  claim @is_plainly_linear() == (not result and not @divides_by_zero())
+
+  match self {
+    :number(_) | :mixed_number(_) | :unknown => false
+    :negated(inner) => inner.misplaces_x()
+    :sum(a, b) => a.misplaces_x() or b.misplaces_x()
+    :product(a, b) =>
+      a.misplaces_x() or b.misplaces_x() or (b.has_written_x() and a.has_written_x())
+    :quotient(a, b) => a.misplaces_x() or b.misplaces_x() or b.has_written_x()
   }
 }
 

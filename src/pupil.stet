@@ -15,7 +15,7 @@ fn Work.mark(self, sent: Line) -> Mark {
 }
 
 fn reread(text: Str) -> Line {
-  working.read_line(text) catch _ { panic("only readable lines are kept") }
+  working.read_kept_line(text) catch _ { panic("only readable lines are kept") }
 }
 
 pub type Pupil {

@@ -1,4 +1,4 @@
-import ./slips { Slip }
+import ./slips { Diagnosis, Slip }
 
 // What a pupil might do next.
 type Move =
@@ -46,4 +46,14 @@ test "whatever a pupil sends, they can still finish the problem from their last 
   }
 
   expect learner.receive(text_for(:answer, learner.problem)) is :on_problem(:solved)
+}
+
+test "a pupil can go on from a saved line that's no longer called linear" {
+  problem = Work { exercise: "5x + 6 = 41", last_good: each("0x*x + 5x = 35", "5x/(x-x+1) = 35") }
+  var learner = Pupil { question: 1, problem }
+  expect learner.receive(problem.last_good) is :unreadable(:not_linear)
+  expect learner.receive("x = 30") is :on_problem(:slipped(Diagnosis { slip: :not_divided, .. }))
+  expect learner.receive("skip") is :skipped_practice
+  expect learner.problem == problem
+  expect learner.receive("x = 7") is :on_problem(:solved)
 }

@@ -1,7 +1,7 @@
 // One line of a pupil's working.
 import ./fraction { Fraction }
 import ./linear { Equation }
-import ./notation { Expression }
+import ./notation { Expression, Unreadable }
 import ./ratio { Ratio }
 
 pub type Line {
@@ -27,7 +27,18 @@ pub proof fn solutions_are_kept(line: Line, x: Ratio) {
 
 // Fails with the reason if what was typed isn't a linear equation.
 pub fn read_line(typed: Str) -> Line {
-  text = notation.respell(typed)
+  claim if notation.parse(notation.respell(typed)) returns sides {
+    succeeds == (sides.0.is_plainly_linear() and sides.1.is_plainly_linear())
+  }
+
+  line = read_kept_line(notation.respell(typed))
+  if line.left.misplaces_x() or line.right.misplaces_x() { fail Unreadable.not_linear }
+  line
+}
+
+// Reads an exercise, or the text of a line that was accepted. It allows a misplaced x that cancels,
+// since an earlier version accepted lines such as 0x*x + x = 7, and one may still be saved.
+pub fn read_kept_line(text: Str) -> Line {
   (left, right) = notation.parse(text)
   equation = Equation { left: linear.collect(left), right: linear.collect(right) }
   Line { text, left, right, equation }

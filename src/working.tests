@@ -14,6 +14,8 @@ test "an equation whose x terms cancel has no one solution" {
 }
 
 expect read_line(each("xx = 25", "x(x + 1) = 30", "15/x = 3", "x/x = 1")) fails :not_linear
+expect read_line(each("0x*x + x = 7", "7 = x + x(x - x)", "x/(x - x + 1) = 7")) fails :not_linear
+expect read_line(each("x + 0/(0x + 1) = 7", "-(2(0xx))/3 + x = 7")) fails :not_linear
 expect read_line(each("x/0 = 1", "x = 5 + 0/(2 - 2)", "1/(x - x) = x")) fails :divides_by_zero
 
 expect read_line(each("x = 5", "-5 = x", "x = 0", "x = 2.50", "x = -2 1/2")).is_answer()

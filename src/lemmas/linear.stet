@@ -32,6 +32,14 @@ proof fn product_keeps_value(scaled: Linear, factor: Linear, a: Expression, b: E
   }
 }
 
+proof fn divisor_is_not_zero(divisor: Linear, b: Expression) {
+  require divisor.agrees_with(b), not divisor.has_x(), not divisor.constant.is_zero()
+  claim b.at(ratio.zero()).top != 0
+
+  is_its_constant(divisor, b, ratio.zero())
+  ratio.zeros_agree(divisor.constant.exact(), b.at(ratio.zero()))
+}
+
 proof fn quotient_keeps_value(
   dividend: Linear,
   divisor: Linear,
