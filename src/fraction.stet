@@ -21,6 +21,13 @@ pub fn Fraction.new(whole: Int) -> Fraction {
 
 // Reads digits with at most one decimal point, as in "12", "2.5" or ".5".
 pub fn parse_decimal(text: Str) -> Fraction? {
+  // Every digit counts, and the point only says which power of ten they're divided by.
+  spec decimals = text.cut('.').1 else ""
+  claim if result is some(number) {
+    number.exact().top == value_of_digits(text.cut('.').0 + decimals, 10)
+      and number.exact().bottom == big.power(10, decimals.size)
+  }
+
   (whole, after_point) = text.cut('.')
   places = after_point else ""
   digits = try big.Nat.parse_decimal("{whole}{places}")

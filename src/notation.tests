@@ -47,3 +47,107 @@ test "the longest and deepest lines are read" {
   expect reading("{"-".repeat(997)}x=1").ends_with("-x = 1")
   expect reading("x={"1".repeat(999)}") fails :too_long
 }
+
+// ## A plain reader to compare with
+// It shares nothing with the real one, and splits a side at its last operator in place of scanning.
+
+fn is_number(token: Str) -> Bool { token[0] is '0'..='9' | '.' }
+
+fn ends_value(token: Str) -> Bool { is_number(token) or token is "x" | ")" }
+
+fn tokens_of(side: Str) -> List<Text> {
+  var spaced = ""
+  for char in side.chars {
+    spaced.add(if char is '0'..='9' | '.' { "{char}" } else { " {char} " })
+  }
+
+  // A mixed number becomes one token, as in "2_1_2".
+  var tokens = List<Text>()
+  for word in spaced.words() {
+    tokens.push(word)
+    if tokens.last_items(4) is [whole, top, "/", bottom]
+        and whole.to_int() is not none
+        and top.to_int() is some(above)
+        and bottom.to_int() is some(below)
+        and above < below {
+      mixed = "{whole}_{top}_{bottom}"
+      tokens.truncate(tokens.size - 4)
+      tokens.push(mixed)
+    }
+  }
+
+  tokens
+}
+
+fn plain_number(token: Str) -> Text? {
+  var top = 0, bottom = 1
+  match token.split('_').list() {
+    [whole, above, below] => {
+      bottom = try below.to_int()
+      top = (try whole.to_int()) * bottom + (try above.to_int())
+    }
+    else => {
+      if token.count(".") > 1 { return none }
+      top = try token.replace(".", "").to_int()
+      bottom = 10.pow((token.cut('.').1 else "").size)
+    }
+  }
+
+  factor = top.gcd(bottom)
+  if bottom == factor { "{top / factor}" } else { "{top / factor}/{bottom / factor}" }
+}
+
+// Returns the last position outside any bracket where a value ends and `follows` is true.
+fn last_split(tokens: [Text], follows: fn(Str, Str) -> Bool) -> Int? {
+  for at in reverse 1..tokens.size {
+    is_outside = tokens[..at].count(it => it == "(") == tokens[..at].count(it => it == ")")
+    if is_outside and ends_value(tokens[at - 1]) and follows(tokens[at - 1], tokens[at]) {
+      return at
+    }
+  }
+
+  none
+}
+
+fn plain_reading(tokens: [Text]) -> Text? {
+  if last_split(tokens, (_, next) => next is "+" | "-") is some(at) {
+    sign = if tokens[at] == "-" { "-" } else { "" }
+    return "({try plain_reading(tokens[..at])} + {sign}{try plain_reading(tokens[at + 1..])})"
+  }
+
+  factor_at = last_split(
+    tokens,
+    (last, next) => next is "*" | "/" | "x" | "(" or (last == ")" and next[0].is_digit()),
+  )
+  if factor_at is some(at) {
+    (operator, start) = if tokens[at] is "*" | "/" { (tokens[at][..], at + 1) } else { ("*", at) }
+    return "({try plain_reading(tokens[..at])} {operator} {try plain_reading(tokens[start..])})"
+  }
+
+  match tokens {
+    ["x"] => "x"
+    [token] => plain_number(token)
+    ["-", ..] => "-{try plain_reading(tokens[1..])}"
+    ["+", ..] => plain_reading(tokens[1..])
+    ["(", ..] if tokens.last() == ")" => plain_reading(tokens[1..tokens.size - 1])
+    else => none
+  }
+}
+
+fn real_reading(side: Str) -> Text? {
+  bracketed(parse("{side}=0").0) catch _ { return none }
+}
+
+const pieces: List<Text> = ["x", "2", " 1/2", " ", ".", "+", "-", "*", "/", "(", ")"]
+
+// Tries every way to add up to that many pieces to the side.
+fn compare_readers(side: Str, more: Int) {
+  expect (side, real_reading(side)) == (side, plain_reading(tokens_of(side)))
+  if more > 0 {
+    for piece in pieces { compare_readers("{side}{piece}", more - 1) }
+  }
+}
+
+test "every short side is read, or refused, as the plain reader has it" {
+  compare_readers(each("", "(x)", "2 1/", "2/(-x", "x-2*"), 4)
+}

@@ -10,6 +10,7 @@ import secrets
 import socket
 import subprocess
 import time
+from collections import namedtuple
 from concurrent.futures import ThreadPoolExecutor
 from contextlib import contextmanager
 from fractions import Fraction
@@ -17,6 +18,7 @@ from fractions import Fraction
 PORT = int(os.environ["PORT"])
 TOKEN = secrets.token_hex(16)
 ONE_MESSAGE = re.compile(r"[A-Za-z0-9 !'()*+,./:=-]{1,160}")
+DRAWN = []
 
 
 @contextmanager
@@ -34,7 +36,8 @@ def running_server():
 class Pupil:
     def __init__(self, number):
         self.phone = f"+2547{number:08}"
-        self.stream = socket.create_connection(("127.0.0.1", PORT), timeout=30).makefile("rw")
+        connection = socket.create_connection(("127.0.0.1", PORT), timeout=30)
+        self.stream = connection.makefile("rw", encoding="utf-8")
         assert self.exchange(f"AUTH {TOKEN}") == "OK"
 
     def exchange(self, line):
@@ -48,6 +51,7 @@ class Pupil:
 
 
 def value(side, x):
+    """Works out a side of an exercise."""
     with_stars = re.sub(r"(\d)([x(])", r"\1*\2", side)
     return eval(re.sub(r"[\d.]+", r"Fraction('\g<0>')", with_stars), {"Fraction": Fraction, "x": x})
 
@@ -58,12 +62,84 @@ def solution(equation):
     return None if at_0 == at_1 else at_0 / (at_0 - at_1)
 
 
-def random_side(rng, depth):
-    number = rng.choice(["2", "3", "7", "0.25", "1" + "3" * 25])
-    if depth == 0:
-        return rng.choice([number, "x", f"{number}x"])
-    a, b = random_side(rng, depth - 1), random_side(rng, rng.randrange(depth))
-    return rng.choice([f"{a} + {b}", f"{a}-{b}", f"-({a})", f"{number}({a})", f"({a})/{number}"])
+# A drawn piece of algebra is its text, with the a and b of the ax + b that it stands for. Its value
+# comes from how it was built, so nothing here reads the text as the server has to.
+Piece = namedtuple("Piece", "text a b")
+MINUS, TIMES, DIVIDE, BRACKETS = "-−–—", "*×·", "/÷", ["()", "[]", "{}"]
+
+
+def spaced(rng, symbols):
+    before, after = rng.choices(["", "", " ", "  ", "\t", "\u00a0"], k=2)
+    return before + rng.choice(symbols) + after
+
+
+def draw_number(rng):
+    """It's never 0, so it can be a divisor."""
+    whole, places = rng.randrange(1, 10 ** rng.choice([1, 1, 2, 26])), rng.choice([1, 2, 21])
+    bottom = rng.randrange(2, 10**places)
+    top = rng.randrange(1, bottom)
+    text, number = rng.choice([
+        (f"{whole}", whole),
+        (f"{whole}", whole),
+        (f"{whole}.{top:0{places}}", whole + Fraction(top, 10**places)),
+        (f"{rng.choice(['', '0'])}.{top:0{places}}", Fraction(top, 10**places)),
+        (f"{whole} {top}{spaced(rng, DIVIDE)}{bottom}", whole + Fraction(top, bottom)),
+    ])
+    return Piece(text, Fraction(0), Fraction(number))
+
+
+def draw_factor(rng, depth, may_have_x):
+    kind = rng.choice(["number", "x", "x", "bracket", "bracket", "minus"])
+    if kind == "x" and may_have_x:
+        return Piece(rng.choice("xX"), Fraction(1), Fraction(0))
+    if kind == "bracket" and depth > 0:
+        inside, (opening, closing) = draw_side(rng, depth - 1, may_have_x), rng.choice(BRACKETS)
+        return inside._replace(text=opening + inside.text + closing)
+    if kind == "minus":
+        inner = draw_factor(rng, depth, may_have_x)
+        return Piece(rng.choice(MINUS) + inner.text, -inner.a, -inner.b)
+    return draw_number(rng)
+
+
+def draw_term(rng, depth, may_have_x):
+    """Factors go from left to right, as in 1/2x and (x + 1)3, and at most one has an x."""
+    text, a, b = draw_factor(rng, depth, may_have_x)
+    if may_have_x and rng.random() < 0.1:
+        top, bottom = rng.randrange(1, 10), rng.randrange(1, 10)
+        text, a, b = f"{top}/{bottom}x", Fraction(top, bottom), Fraction(0)
+    for _ in range(rng.randrange(3)):
+        if rng.random() < 0.4:
+            divisor = draw_factor(rng, depth, False)
+            if divisor.b != 0:
+                text, a, b = text + spaced(rng, DIVIDE) + divisor.text, a / divisor.b, b / divisor.b
+            continue
+        factor = draw_factor(rng, depth, may_have_x and "x" not in text.lower())
+        first = factor.text[0]
+        needs_no_sign = first in "xX([{" or (text[-1] in ")]}" and first.isdigit())
+        text += spaced(rng, [""] if needs_no_sign and rng.random() < 0.7 else TIMES) + factor.text
+        a, b = a * factor.b + b * factor.a, b * factor.b
+    return Piece(text, a, b)
+
+
+def draw_side(rng, depth, may_have_x=True):
+    text, a, b = draw_term(rng, depth, may_have_x)
+    for _ in range(rng.randrange(3)):
+        term = draw_term(rng, depth, may_have_x)
+        sign, symbols = rng.choice([(1, "+"), (-1, MINUS)])
+        text, a, b = text + spaced(rng, symbols) + term.text, a + sign * term.a, b + sign * term.b
+    return Piece(text, a, b)
+
+
+def draw_line(rng, answer):
+    """Returns a line that has the answer or misses it, maybe by a hair, and whether it's good."""
+    while True:
+        left, right = draw_side(rng, rng.randrange(3)), draw_side(rng, rng.randrange(2))
+        error = rng.choice([0, 0, 1, Fraction(1, 10**30)])
+        gap = (left.a - right.a) * answer + left.b - right.b + error
+        line = f"{left.text}{spaced(rng, '=')}{right.text} + {gap}{rng.choice(['', '.'])}"
+        if len(line) <= 1000:
+            DRAWN.append(line)
+            return line, error == 0 and left.a != right.a
 
 
 def work_through_course(number):
@@ -71,14 +147,23 @@ def work_through_course(number):
     reply = pupil.say("hi")
     for question in range(1, 17):
         answer = solution(reply.split(f"Q{question}: ")[1])
-        for _ in range(6):
-            left, right = random_side(rng, 3), random_side(rng, 2)
-            error = rng.choice([0, 0, 1, Fraction(1, 10**30)])
-            line = f"{left} = {right} + {value(left, answer) - value(right, answer) + error}"
+        for _ in range(12):
+            line, is_good = draw_line(rng, answer)
             reply = pupil.say(line)
-            assert reply.startswith("Good.") == (solution(line) == answer), (line, reply)
+            if "Practice first: " in reply:  # A wrong line may happen to be a known slip.
+                assert not is_good and pupil.say("skip").startswith("Skipped. Back"), (line, reply)
+                continue
+            expected = "Good." if is_good else ("Not quite", "That's true whatever x is")
+            assert reply.startswith(expected), (line, reply)
         reply = pupil.say(f"x = {answer}")
         assert reply.startswith("Correct!"), reply
+
+
+def check_variety():
+    mixed_number, half_of_x, factor_after_bracket = r"\d \d+/\d", r"\d/\d+x", r"\)\d"
+    phone_symbols = map(re.escape, "−–—×·÷[{X\u00a0")
+    for form in [mixed_number, half_of_x, factor_after_bracket, *phone_symbols]:
+        assert sum(bool(re.search(form, line)) for line in DRAWN) >= 10, form
 
 
 def send_heaviest_lines():
@@ -109,6 +194,7 @@ def send_heaviest_lines():
 with running_server():
     with ThreadPoolExecutor(20) as pool:
         list(pool.map(work_through_course, range(20)))
+    check_variety()
     send_heaviest_lines()
 
     amina = Pupil(200)
