@@ -146,6 +146,14 @@ pub spec fn Equation.holds_only_at(self, root: Ratio) -> Bool {
   }
 }
 
+// Whether both have exactly one solution, and it's the same one.
+pub spec fn Equation.shares_solution_with(self, other: Equation) -> Bool {
+  opaque
+  any root: Ratio {
+    root.is_defined() and @holds_only_at(root) and other.holds_only_at(root)
+  }
+}
+
 // This is none if the x terms cancel, since then either every number is a solution or none is.
 pub fn Equation.solution(self) -> Fraction? {
   claim if result is some(root) { @holds_only_at(root.exact()) }
@@ -172,11 +180,8 @@ pub fn Equation.solution(self) -> Fraction? {
 
 pub fn Equation.is_always_true(self) -> Bool { @left.equals(@right) }
 
-// Whether both have exactly one solution, and it's the same one.
 pub fn Equation.has_same_solution(self, other: Equation) -> Bool {
-  claim result == any root: Ratio {
-    root.is_defined() and @holds_only_at(root) and other.holds_only_at(root)
-  }
+  claim result == @shares_solution_with(other)
 
   @solution() is some(mine) and other.solution() is some(theirs) and mine.equals(theirs)
 }

@@ -1,6 +1,5 @@
 // Decides what one line of working is worth.
 import ./linear { Equation }
-import ./ratio { Ratio }
 import ./slips { Diagnosis, Slip }
 import ./working { Line }
 
@@ -13,9 +12,8 @@ pub type Mark =
 
 // Only the exercise decides whether a line is good. The last good line just explains a bad one.
 pub fn mark(exercise: Equation, last_good: Line, sent: Line) -> Mark {
-  claim (result is :solved | :good_step) == any root: Ratio {
-    root.is_defined() and sent.equation.holds_only_at(root) and exercise.holds_only_at(root)
-  }
+  claim (result is :solved | :good_step) == sent.equation.shares_solution_with(exercise)
+  claim if result is :solved | :good_step { (result is :solved) == sent.is_answer() }
 
   claim if result is :slipped(diagnosis) { slips.gives(diagnosis.slip, last_good, sent.equation) }
   claim if result is :wrong | :always_true {

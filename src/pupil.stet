@@ -3,12 +3,24 @@ import server/store
 import ./course { Exercise, QuestionNumber }
 import ./marking { Mark }
 import ./notation { Unreadable }
+import ./slips { Slip }
 import ./working { Line }
 
 // An exercise that's being solved. Its last good line starts as the exercise itself.
 pub data Work { exercise: Exercise, last_good: Text }
 
 fn Work.new(exercise: Exercise) -> Work { Work { exercise, last_good: exercise } }
+
+spec fn Work.is_start_of(self, exercise: Exercise) -> Bool {
+  @exercise == exercise and @last_good == exercise
+}
+
+spec fn Work.is_on_track(self) -> Bool {
+  @last_good == @exercise
+    or (working.read_kept_line(@last_good) returns line
+      and working.read_kept_line(@exercise) returns start
+      and line.equation.shares_solution_with(start.equation))
+}
 
 fn Work.mark(self, sent: Line) -> Mark {
   marking.mark(reread(@exercise).equation, reread(@last_good), sent)
@@ -27,12 +39,20 @@ pub type Pupil {
 
 pub Pupil is store.Row
 
-pub fn Pupil.new() -> Pupil { Pupil { question: 1, problem: Work(course.problem(1)) } }
+pub fn Pupil.new() -> Pupil {
+  claim result.question == 1 and result.practice is none and result.is_on_track()
+
+  Pupil { question: 1, problem: Work(course.problem(1)) }
+}
 
 pub fn Pupil.current_work(self) -> Work { @practice else @problem }
 
 spec fn Pupil.is_at_place_of(self, other: Pupil) -> Bool {
   @question == other.question and @problem == other.problem
+}
+
+spec fn Pupil.is_on_track(self) -> Bool {
+  @problem.is_on_track() and if @practice is some(detour) { detour.is_on_track() }
 }
 
 // The words that a pupil can send in place of a line.
@@ -50,6 +70,12 @@ pub type Event =
   | on_practice(Mark)
   | too_soon  // a good line for the problem, sent during practice
 
+pub spec fn Event.mark(self) -> Mark? {
+  if self is :on_problem(mark) | :on_practice(mark) { mark } else { none }
+}
+
+pub spec fn Event.accepts_line(self) -> Bool { @mark() is some(:good_step | :solved) }
+
 pub fn Pupil.receive(edit self, text: Str) -> Event {
   // Neither a slip nor anything that's sent during practice can lose the pupil's place.
   claim if old @practice is not none or @practice is not none { @is_at_place_of(old self) }
@@ -64,11 +90,75 @@ pub fn Pupil.receive(edit self, text: Str) -> Event {
       result is not :on_practice(:solved) | :skipped_practice
     }
 
-  word = notation.respell(text).trim_suffix(".")
-  if Command.from_name(word) is some(command) { return @obey(command) }
+  // A line is accepted exactly when it has the solution of the exercise that the pupil is on.
+  spec work = (old @practice) else old @problem
+  claim if working.read_line(text) returns sent {
+    result.accepts_line() == sent.equation.shares_solution_with(reread(work.exercise).equation)
+  }
 
-  sent = working.read_line(text) catch reason { return :unreadable(reason) }
-  if @practice is some(work) { @step_in_practice(work, sent) } else { @step_in_problem(sent) }
+  claim if working.read_line(text) returns sent and result.accepts_line() {
+    (result.mark() is some(:solved)) == sent.is_answer()
+  }
+
+  claim if working.read_line(text) returns _ {
+    if old @practice is none {
+      result is :on_problem(_)
+    } else {
+      result is :on_practice(_) | :too_soon
+    }
+  }
+
+  // A slip is looked for on their last good line in that exercise.
+  claim if working.read_line(text) returns sent {
+    if result.mark() is some(:slipped(diagnosis)) {
+      slips.gives(diagnosis.slip, reread(work.last_good), sent.equation)
+    } else if not result.accepts_line() {
+      every slip in Slip.all { not slips.gives(slip, reread(work.last_good), sent.equation) }
+    }
+  }
+
+  // During practice, a line that's good for the problem isn't just called wrong.
+  claim if working.read_line(text) returns sent and result is :too_soon | :on_practice(:wrong) {
+    (result is :too_soon)
+      == sent.equation.shares_solution_with(reread(old @problem.exercise).equation)
+  }
+
+  // Any other text gets no mark, and only the word SKIP skips anything.
+  claim if working.read_line(text) fails _ {
+    result is :unreadable(_)
+      | :asked_for_help
+      | :asked_to_repeat
+      | :skipped_problem
+      | :skipped_practice
+  }
+
+  claim if result is :skipped_problem | :skipped_practice {
+    notation.respell(text) is "skip" | "skip."
+      and (result is :skipped_problem) == (old @practice is none)
+  }
+
+  // A good step becomes the last good line, and a new exercise starts from its first line.
+  claim match result {
+    :on_problem(:good_step) | :on_practice(:good_step) => @question == old @question
+      and (@practice else @problem).exercise == work.exercise
+      and (@practice else @problem).last_good == notation.respell(text)
+    :on_problem(:solved) | :skipped_problem =>
+      @question == old @question + 1 and @problem.is_start_of(course.problem(@question))
+    :on_problem(:slipped(diagnosis)) => @practice is some(detour)
+      and detour.is_start_of(course.practice(diagnosis.slip, old @detours))
+    :on_practice(:solved) | :skipped_practice => @practice is none
+    else => self == old self
+  }
+
+  // Going on from the last good line never leads a pupil to a wrong answer.
+  claim if (old self).is_on_track() { @is_on_track() }
+
+  sent = working.read_line(text) catch reason {
+    word = notation.respell(text).trim_suffix(".")
+    return @obey(Command.from_name(word) else return :unreadable(reason))
+  }
+
+  if @practice is some(detour) { @step_in_practice(detour, sent) } else { @step_in_problem(sent) }
 }
 
 fn Pupil.obey(edit self, command: Command) -> Event {

@@ -1,4 +1,4 @@
-import ./slips { Diagnosis, Slip }
+import ./slips { Diagnosis }
 
 // What a pupil might do next.
 type Move =

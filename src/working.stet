@@ -31,6 +31,11 @@ pub fn read_line(typed: Str) -> Line {
     succeeds == (sides.0.is_plainly_linear() and sides.1.is_plainly_linear())
   }
 
+  // Its text is all that has to be kept.
+  claim if succeeds {
+    result.text == notation.respell(typed) and identical(read_kept_line(result.text), result)
+  }
+
   line = read_kept_line(notation.respell(typed))
   if line.left.misplaces_x() or line.right.misplaces_x() { fail Unreadable.not_linear }
   line
