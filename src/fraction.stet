@@ -97,7 +97,12 @@ pub fn Fraction.lowest_denominator(self) -> Fraction {
   Fraction { numerator: @in_lowest_terms().denominator, denominator: Integer.from_int(1) }
 }
 
-pub fn Fraction.is_whole(self) -> Bool { @lowest_denominator().equals(Fraction(1)) }
+// Whether it's 1 over a whole number, such as 1/3 or -2/8.
+pub fn Fraction.is_unit_fraction(self) -> Bool {
+  claim result == (@exact().top != 0 and @exact().bottom % @exact().top == 0)
+
+  @denominator.div_rem_floor(@numerator) is some(division) and division.remainder.is_zero()
+}
 
 // It's shown in lowest terms, as in "-5/2" or "4".
 pub Fraction is Shown {

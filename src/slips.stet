@@ -198,16 +198,13 @@ fn x_equals(answer: Fraction, term: Linear) -> Outcome {
 
 fn undo_without_dividing(left: Linear, right: Linear) -> List<Outcome> {
   (a, b) = last_step(left, right) else return []
-  if a.is_whole() {
-    [x_equals(b.plus(a.negated()), left), x_equals(b.times(a), left)]
-  } else {
-    []
-  }
+  if a.is_unit_fraction() { return [] }
+  [x_equals(b.plus(a.negated()), left), x_equals(b.times(a), left)]
 }
 
 fn divide_again(left: Linear, right: Linear) -> List<Outcome> {
   (a, b) = last_step(left, right) else return []
-  if a.is_whole() { [] } else { [x_equals(b.times(a), left)] }
+  if a.is_unit_fraction() { [x_equals(b.times(a), left)] } else { [] }
 }
 
 fn divide_upside_down(left: Linear, right: Linear) -> List<Outcome> {

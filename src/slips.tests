@@ -53,6 +53,13 @@ test "the wrong operation in the last step" {
   expect named("3x = 15", each("x = 3/15", "x = 0.2")) == "upside_down 3x"
 }
 
+test "a pupil who multiplies by 2.5 in place of dividing isn't told that they divided" {
+  expect named(each("2.5x = 10", "5x/2 = 10"), each("x = 25", "x = 7.5")) == "not_divided 5x/2"
+  expect named("2/3x = 6", "x = 4") == "not_divided 2x/3"
+  expect named(each("0.5x = 6", "2x/4 = 6"), "x = 3") == "divided_again x/2"
+  expect named("-x/3 = 6", "x = -2") == "divided_again -x/3"
+}
+
 test "a minus sign that's lost" {
   expect named("-3x = 15", each("3x = 15", "x = 5")) == "minus_lost -3x"
   expect named("-x = 5", "x = 5") == "minus_lost -x"
