@@ -19,6 +19,7 @@
 - In the last step, x counts as divided by a number only in a term such as `x/3` or `0.5x`. In `2.5x` or `2x/3` it counts as multiplied.
 - A slip during practice is named, but starts no second detour.
 - A line that's good for the problem, but is sent during practice, is called good and has to be sent again afterward. If a slip in the practice exercise gives that line too, the slip is named instead.
+- A reply names a term as it is once collected, so `0.5x` is `x/2`. It names no bracket that holds only numbers.
 - A line or a term that's too long to quote is left out of the reply, and never cut short.
 - `1/2x` is half of x. `3x4` is refused, since x may have been meant as "times". So are powers, and a second `=`.
 - `x = 5/2`, `x = 2.5` and `x = 2 1/2` each finish a problem. `x = 10/4` is only a good step.

@@ -44,10 +44,16 @@ fn resume(learner: Pupil) -> Prompt {
   Prompt.of("{go_on} from: {work.last_good}") else "{go_on} solving: {work.exercise}"
 }
 
-// A term that's too long to quote is left out.
+// A term that's too long to quote is left out. So is a bracket of numbers, since its term is their
+// total, which the pupil never wrote.
 fn explain(diagnosis: Diagnosis) -> Remark {
   rule = broken_rule(diagnosis.slip)
-  Remark.of("Check the {diagnosis.term}: {rule}") else "Check that line: {rule}"
+  is_total = diagnosis.slip is :minus_bracket | :half_expanded and not diagnosis.term.has_x()
+  if not is_total and Remark.of("Check the {diagnosis.term}: {rule}") is some(remark) {
+    return remark
+  }
+
+  "Check that line: {rule}"
 }
 
 table broken_rule(slip: Slip) -> Str {

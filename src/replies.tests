@@ -67,6 +67,43 @@ test "a line or a term that's too long for the reply is left out, and still coun
   expect say(edit learner, "x = 1/7").starts_with("Check that line: the division is upside down.")
 }
 
+// Returns the reply to the second of two lines in Q1, without the practice exercise.
+fn remark_on(good: Str, sent: Str) -> Text {
+  var learner = Pupil()
+  expect say(edit learner, good).starts_with("Good.")
+  say(edit learner, sent).cut_text(" Practice first: ").0
+}
+
+test "each slip has its own words" {
+  expect remark_on("-5x = -35", "5x = -35") == "Check the -5x: its minus sign got lost."
+  expect remark_on("5x + 6 = 41", "5x = 47")
+    == "Check the 6: it crossed the = but kept its sign. It must change sign."
+  expect remark_on("5x + 6 = 41", "5x = 41")
+    == "Check the 6: only one side was changed. Do the same to both sides."
+  expect remark_on("5x + 6 = 41", "11x = 41")
+    == "Check the 6: it has no x, so it can't be joined to an x term."
+  expect remark_on("-5(x - 9) = 10", "-5x - 45 = 10")
+    == "Check the x - 9: a minus outside a bracket changes every sign inside."
+  expect remark_on("5(x + 2) = 45", "5x + 2 = 45")
+    == "Check the x + 2: the number outside a bracket acts on every term inside."
+  expect remark_on("5x + 6 = 41", "x + 6 = 41/5")
+    == "Check the 6: it was missed. Multiply or divide every term."
+  expect remark_on("5x = 35", "x = 175")
+    == "Check the 5x: x is multiplied by a number. Divide to undo that."
+  expect remark_on("x/2 = 3.5", "x = 1.75")
+    == "Check the x/2: x is divided by a number. Multiply to undo that."
+  expect remark_on("5x = 35", "x = 5/35")
+    == "Check the 5x: the division is upside down. Divide by the number that multiplies x."
+}
+
+test "a bracket of numbers isn't named by its total" {
+  half_expanded = "Check that line: the number outside a bracket acts on every term inside."
+  expect remark_on("x = (41 - 6)/5", "x = 41 - 6/5") == half_expanded
+  expect remark_on("x + 2(3 - 3) = 7", "x + 6 - 3 = 7") == half_expanded
+  expect remark_on("x = 10 - (1 + 2)", "x = 10 - 1 + 2")
+    == "Check that line: a minus outside a bracket changes every sign inside."
+}
+
 test "every reply fits in one message" (event: Event, learner: Pupil) {
   expect reply(event, learner).size <= 160
 }
