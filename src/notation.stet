@@ -36,6 +36,13 @@ pub spec fn Expression.mentions_x(self) -> Bool {
   }
 }
 
+// What's added up to make it, from left to right. A term that's subtracted has its minus.
+pub spec fn Expression.written_terms(self) -> [Expression] {
+  claim result.size >= 1
+
+  if self is :sum(a, b) { a.written_terms() + b.written_terms() } else { [self] }
+}
+
 pub spec fn Expression.is_nonzero_number(self) -> Bool {
   not @mentions_x() and @at(ratio.zero()).top != 0
 }

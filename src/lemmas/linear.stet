@@ -8,7 +8,7 @@ proof fn sum_keeps_value(first: Linear, second: Linear, a: Expression, b: Expres
   claim first.plus(second).agrees_with(:sum(a, b))
 }
 
-proof fn is_its_constant(collected: Linear, expression: Expression, x: Ratio) {
+pub proof fn is_its_constant(collected: Linear, expression: Expression, x: Ratio) {
   require collected.agrees_with(expression), not collected.has_x(), x.is_defined()
   claim collected.constant.exact().equals(expression.at(x))
 }
