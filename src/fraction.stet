@@ -40,7 +40,12 @@ pub fn Fraction.is_zero(self) -> Bool {
   @numerator.is_zero()
 }
 
-pub fn Fraction.is_negative(self) -> Bool { @numerator.negative }
+pub fn Fraction.is_negative(self) -> Bool {
+  claim result == (@exact().top < 0)
+
+  prove if @numerator.negative { not @numerator.magnitude.is_zero() }
+  @numerator.negative
+}
 
 pub fn Fraction.equals(self, other: Fraction) -> Bool {
   claim result == @exact().equals(other.exact())
@@ -76,6 +81,7 @@ pub fn Fraction.times(self, other: Fraction) -> Fraction {
 pub fn Fraction.reciprocal(self) -> Fraction? {
   claim (result is none) == (@exact().top == 0)
   claim if result is some(inverse) { inverse.exact().equals(@exact().reciprocal()) }
+  claim if result is some(inverse) { (inverse.exact().top < 0) == (@exact().top < 0) }
 
   if @is_zero() { return none }
   Fraction {

@@ -1,12 +1,15 @@
 // Linear expressions and equations, with their terms collected.
 part lemmas/linear
 
+import ./form { Form }
 import ./fraction { Fraction }
 import ./notation { Expression, Unreadable }
 import ./ratio { Ratio }
 
 // coefficient * x + constant
 pub data Linear { coefficient: Fraction, constant: Fraction }
+
+pub spec fn Linear.exact(self) -> Form { Form { a: @coefficient.exact(), b: @constant.exact() } }
 
 pub spec fn Linear.at(self, x: Ratio) -> Ratio {
   @coefficient.exact().times(x).plus(@constant.exact())
@@ -31,21 +34,31 @@ pub fn Linear.has_x(self) -> Bool { not @coefficient.is_zero() }
 
 pub fn Linear.is_zero(self) -> Bool { @coefficient.is_zero() and @constant.is_zero() }
 
-pub fn Linear.x_part(self) -> Linear { x_times(@coefficient) }
+pub fn Linear.x_part(self) -> Linear {
+  claim result.exact() == @exact().x_terms()
 
-pub fn Linear.number_part(self) -> Linear { number(@constant) }
+  x_times(@coefficient)
+}
+
+pub fn Linear.number_part(self) -> Linear {
+  claim result.exact() == @exact().numbers()
+
+  number(@constant)
+}
 
 pub fn Linear.equals(self, other: Linear) -> Bool {
   @coefficient.equals(other.coefficient) and @constant.equals(other.constant)
 }
 
 pub fn Linear.negated(self) -> Linear {
+  claim result.exact() == @exact().negated()
   claim every x: Ratio { result.at(x) == @at(x).negated() }
 
   Linear { coefficient: @coefficient.negated(), constant: @constant.negated() }
 }
 
 pub fn Linear.plus(self, other: Linear) -> Linear {
+  claim result.exact() == @exact().plus(other.exact())
   claim every x: Ratio {
     if x.is_defined() { result.at(x).equals(@at(x).plus(other.at(x))) }
   } by {
@@ -64,9 +77,14 @@ pub fn Linear.plus(self, other: Linear) -> Linear {
   }
 }
 
-pub fn Linear.minus(self, other: Linear) -> Linear { @plus(other.negated()) }
+pub fn Linear.minus(self, other: Linear) -> Linear {
+  claim result.exact() == @exact().minus(other.exact())
+
+  @plus(other.negated())
+}
 
 pub fn Linear.times(self, factor: Fraction) -> Linear {
+  claim result.exact() == @exact().times(factor.exact())
   claim every x: Ratio {
     if x.is_defined() { result.at(x).equals(@at(x).times(factor.exact())) }
   } by {

@@ -2,7 +2,9 @@
 // last good line, in every place that we can, and see whether that gives the line that they sent.
 import ./fraction { Fraction }
 import ./linear { Equation, Linear }
-import ./terms { Bracket, Side }
+import ./meanings { step }
+import ./ratio
+import ./terms { Bracket, Side, Term }
 import ./working { Line }
 
 // If several slips give the same line, the first one here is named.
@@ -63,6 +65,8 @@ pub fn apply(slip: Slip, line: Line) -> List<Outcome> {
 fn Outcome.turned_round(self) -> Outcome { Outcome { term: @term, left: @right, right: @left } }
 
 fn apply_on_left(slip: Slip, left: Side, right: Side) -> List<Outcome> {
+  claim every outcome in result { meanings.is_made(slip, left, right, outcome) }
+
   match slip {
     :minus_lost => lose_minus(left.total, right.total)
     :sign_kept => move_keeping_sign(left, right)
@@ -81,23 +85,34 @@ fn apply_on_left(slip: Slip, left: Side, right: Side) -> List<Outcome> {
 
 // A pupil may move one term, or all of a side's x terms or numbers together.
 fn movable_terms(side: Side) -> List<Linear> {
+  claim every term in result { meanings.is_term_of(term.exact(), side) }
+
   movable = side.terms.map(term => term.value) + [side.total.x_part(), side.total.number_part()]
   movable.filter(term => not term.is_zero())
 }
 
 fn move_keeping_sign(left: Side, right: Side) -> List<Outcome> {
+  claim every outcome in result { step(left.total, right.total, outcome).keeps_sign(left) }
+
   var outcomes = List<Outcome>()
   for term in movable_terms(left) {
+    invariant every made in outcomes { step(left.total, right.total, made).keeps_sign(left) }
+
     moved = Outcome { term, left: left.total.minus(term), right: right.total.plus(term) }
+    prove step(left.total, right.total, moved).keeps_sign(left)
     outcomes.push(moved)
 
     // To collect like terms in one step, the other kind crosses back, and does change its sign.
     back = if term.has_x() { right.total.number_part() } else { right.total.x_part() }
-    outcomes.push(Outcome { term, left: moved.left.minus(back), right: moved.right.minus(back) })
+    collected = Outcome { term, left: moved.left.minus(back), right: moved.right.minus(back) }
+    prove step(left.total, right.total, collected).keeps_sign(left)
+    outcomes.push(collected)
 
     // Or x terms cross back to join the others, and keep their sign as the number did.
     if back.has_x() and left.total.has_x() {
-      outcomes.push(Outcome { term, left: moved.left.plus(back), right: moved.right.minus(back) })
+      both_kept = Outcome { term, left: moved.left.plus(back), right: moved.right.minus(back) }
+      prove step(left.total, right.total, both_kept).keeps_sign(left)
+      outcomes.push(both_kept)
     }
   }
 
@@ -105,8 +120,12 @@ fn move_keeping_sign(left: Side, right: Side) -> List<Outcome> {
 }
 
 fn subtract_from_one_side(left: Side, right: Side) -> List<Outcome> {
+  claim every outcome in result { step(left.total, right.total, outcome).subtracts_once(left) }
+
   var outcomes = List<Outcome>()
   for term in movable_terms(left).filter(term => not term.equals(left.total)) {
+    invariant every made in outcomes { step(left.total, right.total, made).subtracts_once(left) }
+
     outcomes.push(Outcome { term, left: left.total.minus(term), right: right.total })
     outcomes.push(Outcome { term, left: left.total, right: right.total.minus(term) })
   }
@@ -115,6 +134,10 @@ fn subtract_from_one_side(left: Side, right: Side) -> List<Outcome> {
 }
 
 fn join_unlike_terms(left: Side, right: Side) -> List<Outcome> {
+  claim every outcome in result {
+    step(left.total, right.total, outcome).joins_number_to_x(left)
+  }
+
   if not left.total.has_x() { return [] }
   movable_terms(left).filter(term => not term.has_x()).map(term => {
     joined = left.total.minus(term).plus(linear.x_times(term.constant))
@@ -125,34 +148,48 @@ fn join_unlike_terms(left: Side, right: Side) -> List<Outcome> {
 // ## Slips in removing brackets
 
 fn expand_keeping_signs(left: Side, right: Side) -> List<Outcome> {
-  left.terms.filter_map(term => {
-    bracket = try term.bracket
-    if not bracket.factor.is_negative() { return none }
-    expanded = expand_unevenly(bracket, bracket.inside[0], bracket.factor.negated())
-    Outcome {
-      term: bracket.total,
-      left: left.total.minus(term.value).plus(expanded),
-      right: right.total,
+  claim every outcome in result {
+    any written in left.terms {
+      step(left.total, right.total, outcome).keeps_signs_in(written)
     }
-  })
+  }
+
+  left.terms.filter_map(term => keep_signs_in(term, left.total, right.total))
+}
+
+fn keep_signs_in(term: Term, left: Linear, right: Linear) -> Outcome? {
+  claim if result is some(outcome) { step(left, right, outcome).keeps_signs_in(term) }
+
+  bracket = try term.bracket
+  if not bracket.factor.is_negative() { return none }
+  expanded = expand_unevenly(bracket, bracket.inside[0], bracket.factor.negated())
+  Outcome { term: bracket.total, left: left.minus(term.value).plus(expanded), right }
 }
 
 fn expand_one_term(left: Side, right: Side) -> List<Outcome> {
+  claim every outcome in result { meanings.is_made(:half_expanded, left, right, outcome) }
+
   var outcomes = List<Outcome>()
   for term in left.terms {
+    invariant every made in outcomes { meanings.is_made(:half_expanded, left, right, made) }
+
     bracket = term.bracket else continue
     outside = left.total.minus(term.value)
 
     // The terms that miss a negative factor may still have their signs changed.
     signs: List<Int> = if bracket.factor.is_negative() { [1, -1] } else { [1] }
     for sign in signs {
+      invariant every made in outcomes { meanings.is_made(:half_expanded, left, right, made) }
+
       for chosen in bracket.inside {
+        invariant every made in outcomes { meanings.is_made(:half_expanded, left, right, made) }
+
         expanded = expand_unevenly(bracket, chosen, Fraction(sign))
-        outcomes.push(Outcome {
-          term: bracket.total,
-          left: outside.plus(expanded),
-          right: right.total,
-        })
+        outcome = Outcome { term: bracket.total, left: outside.plus(expanded), right: right.total }
+        prove sign == 1 or (sign == -1 and bracket.factor.is_negative())
+        prove step(left.total, right.total, outcome).half_expands(term)
+        prove meanings.is_made(:half_expanded, left, right, outcome)
+        outcomes.push(outcome)
       }
     }
   }
@@ -174,11 +211,15 @@ fn useful_factors(side: Linear) -> List<Fraction> {
 }
 
 fn scale_one_side(left: Linear, right: Linear) -> List<Outcome> {
+  claim every outcome in result { step(left, right, outcome).scales_once() }
+
   useful_factors(left)
     .map(factor => Outcome { term: left.x_part(), left: left.times(factor), right })
 }
 
 fn scale_all_but_number(left: Linear, right: Linear) -> List<Outcome> {
+  claim every outcome in result { step(left, right, outcome).misses_number() }
+
   term = left.number_part()
   useful_factors(left).map(factor => {
     Outcome { term, left: left.x_part().times(factor).plus(term), right: right.times(factor) }
@@ -197,23 +238,32 @@ fn x_equals(answer: Fraction, term: Linear) -> Outcome {
 }
 
 fn undo_without_dividing(left: Linear, right: Linear) -> List<Outcome> {
+  claim every outcome in result { step(left, right, outcome).undoes_without_dividing() }
+
   (a, b) = last_step(left, right) else return []
   if a.is_unit_fraction() { return [] }
   [x_equals(b.plus(a.negated()), left), x_equals(b.times(a), left)]
 }
 
 fn divide_again(left: Linear, right: Linear) -> List<Outcome> {
+  claim every outcome in result { step(left, right, outcome).divides_again() }
+
   (a, b) = last_step(left, right) else return []
   if a.is_unit_fraction() { [x_equals(b.times(a), left)] } else { [] }
 }
 
 fn divide_upside_down(left: Linear, right: Linear) -> List<Outcome> {
+  claim every outcome in result { step(left, right, outcome).divides_upside_down() }
+
   (a, b) = last_step(left, right) else return []
   inverse = b.reciprocal() else return []
+  proof ratio.times_undoes_division(a.exact(), b.exact(), inverse.exact())
   [x_equals(a.times(inverse), left)]
 }
 
 fn lose_minus(left: Linear, right: Linear) -> List<Outcome> {
+  claim every outcome in result { step(left, right, outcome).loses_minus() }
+
   inverse = left.coefficient.reciprocal() else return []
   if right.has_x() { return [] }
 
@@ -228,6 +278,11 @@ fn lose_minus(left: Linear, right: Linear) -> List<Outcome> {
   // Either side may lose its minus in the last division.
   if left.constant.is_zero() and (inverse.is_negative() or right.constant.is_negative()) {
     answer = right.constant.times(inverse).negated()
+    proof ratio.times_undoes_division(
+      right.constant.exact(),
+      left.coefficient.exact(),
+      inverse.exact(),
+    )
     outcomes.push(x_equals(answer, if inverse.is_negative() { term } else { right }))
   }
 

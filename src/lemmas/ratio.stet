@@ -56,3 +56,9 @@ pub proof fn one_root(a: Ratio, b: Ratio, x: Ratio) {
   require a.is_defined(), b.is_defined(), x.is_defined(), a.top != 0
   claim (a.times(x).plus(b).top == 0) == x.equals(b.negated().times(a.reciprocal()))
 }
+
+pub proof fn times_undoes_division(b: Ratio, a: Ratio, inverse: Ratio) {
+  require b.is_defined(), a.is_defined(), inverse.equals(a.reciprocal())
+  claim b.times(inverse).times(a).equals(b)
+  claim b.times(inverse).negated().times(a).equals(b.negated())
+}

@@ -1,0 +1,163 @@
+// What each slip is, as a teacher would put it. Only claims use this. It calls nothing in slips, so
+// that a mistake there isn't repeated here.
+import ./form { Form, whole, xs }
+import ./fraction { Fraction }
+import ./linear { Linear }
+import ./ratio { Ratio }
+import ./slips { Outcome, Slip }
+import ./terms { Bracket, Side, Term }
+
+// Whether the outcome comes of making the slip on its term, starting from the left side.
+pub spec fn is_made(slip: Slip, left: Side, right: Side, outcome: Outcome) -> Bool {
+  opaque
+  made = step(left.total, right.total, outcome)
+  match slip {
+    :minus_lost => made.loses_minus()
+    :sign_kept => made.keeps_sign(left)
+    :one_side_only => made.subtracts_once(left) or made.scales_once()
+    :unlike_terms => made.joins_number_to_x(left)
+    :minus_bracket => any written in left.terms { made.keeps_signs_in(written) }
+    :half_expanded => any written in left.terms { made.half_expands(written) }
+    :term_missed => made.misses_number()
+    :not_divided => made.undoes_without_dividing()
+    :divided_again => made.divides_again()
+    :upside_down => made.divides_upside_down()
+  }
+}
+
+// A line, the term that the pupil is told to check, and what the line became.
+pub spec data Step { left: Form, right: Form, term: Form, new_left: Form, new_right: Form }
+
+pub spec fn step(left: Linear, right: Linear, outcome: Outcome) -> Step {
+  Step {
+    left: left.exact(),
+    right: right.exact(),
+    term: outcome.term.exact(),
+    new_left: outcome.left.exact(),
+    new_right: outcome.right.exact(),
+  }
+}
+
+spec fn Step.becomes(self, left: Form, right: Form) -> Bool {
+  @new_left.equals(left) and @new_right.equals(right)
+}
+
+// ## Slips in adding and subtracting
+
+// It's one of the terms that were written, or all of the side's x terms, or all of its numbers.
+pub spec fn is_term_of(term: Form, side: Side) -> Bool {
+  opaque
+  total = side.total.exact()
+  (term.a.top != 0 or term.b.top != 0)
+    and (term == total.x_terms()
+      or term == total.numbers()
+      or any written in side.terms { term == written.value.exact() })
+}
+
+// The term leaves the left and is added to the right. In the same step, the other kind of term may
+// cross back properly, or x terms may cross back to join others and keep their sign too.
+pub spec fn Step.keeps_sign(self, side: Side) -> Bool {
+  opaque
+  (left, right) = (@left.minus(@term), @right.plus(@term))
+  back = if @term.has_x() { @right.numbers() } else { @right.x_terms() }
+  is_moved = @becomes(left, right)
+    or @becomes(left.minus(back), right.minus(back))
+    or (back.has_x() and @left.has_x() and @becomes(left.plus(back), right.minus(back)))
+  is_term_of(@term, side) and is_moved
+}
+
+pub spec fn Step.subtracts_once(self, side: Side) -> Bool {
+  is_term_of(@term, side)
+    and (@becomes(@left.minus(@term), @right) or @becomes(@left, @right.minus(@term)))
+}
+
+pub spec fn Step.joins_number_to_x(self, side: Side) -> Bool {
+  is_term_of(@term, side)
+    and @left.has_x()
+    and not @term.has_x()
+    and @becomes(@left.minus(@term).plus(xs(@term.b)), @right)
+}
+
+// ## Slips in removing brackets
+
+// The written term gives way to one of its bracket's terms times the factor, and the rest times
+// something else.
+spec fn Step.expands(self, bracket: Bracket, written: Term, one: Form, wrong: Ratio) -> Bool {
+  rest = bracket.total.exact().minus(one)
+  expanded = one.times(bracket.factor.exact()).plus(rest.times(wrong))
+  @term == bracket.total.exact()
+    and @becomes(@left.minus(written.value.exact()).plus(expanded), @right)
+}
+
+pub spec fn Step.keeps_signs_in(self, written: Term) -> Bool {
+  opaque
+  bracket = written.bracket else return false
+  factor = bracket.factor.exact()
+  factor.top < 0
+    and bracket.inside.size > 0
+    and @expands(bracket, written, bracket.inside[0].exact(), factor.negated())
+}
+
+pub spec fn Step.half_expands(self, written: Term) -> Bool {
+  opaque
+  bracket = written.bracket else return false
+  any one in bracket.inside {
+    @expands(bracket, written, one.exact(), whole(1))
+      or (bracket.factor.exact().top < 0 and @expands(bracket, written, one.exact(), whole(-1)))
+  }
+}
+
+// ## Slips in multiplying and dividing
+
+pub spec fn Step.scales_once(self) -> Bool {
+  @left.has_x()
+    and @term == @left.x_terms()
+    and any factor: Fraction { @becomes(@left.times(factor.exact()), @right) }
+}
+
+pub spec fn Step.misses_number(self) -> Bool {
+  @term == @left.numbers() and any factor: Fraction {
+    @becomes(@left.x_terms().times(factor.exact()).plus(@term), @right.times(factor.exact()))
+  }
+}
+
+// The line was ax = b, and now gives a value for x.
+spec fn Step.is_last(self) -> Bool {
+  @left.has_x()
+    and @left.b.top == 0
+    and not @right.has_x()
+    and @new_left.equals(xs(whole(1)))
+    and not @new_right.has_x()
+}
+
+// As in x/3, the number of xs is 1 over a whole number.
+spec fn divides_x(term: Form) -> Bool { term.has_x() and term.a.bottom % term.a.top == 0 }
+
+pub spec fn Step.undoes_without_dividing(self) -> Bool {
+  (a, b, answer) = (@left.a, @right.b, @new_right.b)
+  @is_last()
+    and @term == @left
+    and not divides_x(@left)
+    and (answer.equals(b.plus(a.negated())) or answer.equals(b.times(a)))
+}
+
+pub spec fn Step.divides_again(self) -> Bool {
+  (a, b, answer) = (@left.a, @right.b, @new_right.b)
+  @is_last() and @term == @left and divides_x(@left) and answer.equals(b.times(a))
+}
+
+pub spec fn Step.divides_upside_down(self) -> Bool {
+  (a, b, answer) = (@left.a, @right.b, @new_right.b)
+  @is_last() and @term == @left and answer.times(b).equals(a)
+}
+
+// The term that's named has a minus. It's lost as an x term is copied, as the number beside that is
+// moved away, or in the last division.
+pub spec fn Step.loses_minus(self) -> Bool {
+  (a, b, answer) = (@left.a, @right.b, @new_right.b)
+  names_x_term = @term == @left.x_terms() and a.top < 0
+  names_number = @term == @right and b.top < 0
+  (names_x_term and @becomes(@left.numbers().minus(@term), @right))
+    or (names_x_term and @becomes(@term.negated(), @right.minus(@left.numbers())))
+    or ((names_x_term or names_number) and @is_last() and answer.times(a).equals(b.negated()))
+}
