@@ -1,5 +1,6 @@
 // Decides what one line of working is worth.
 import ./linear { Equation }
+import ./meanings
 import ./slips { Diagnosis, Slip }
 import ./working { Line }
 
@@ -16,6 +17,7 @@ pub fn mark(exercise: Equation, last_good: Line, sent: Line) -> Mark {
   claim if result is :solved | :good_step { (result is :solved) == sent.is_answer() }
 
   claim if result is :slipped(diagnosis) { slips.gives(diagnosis.slip, last_good, sent.equation) }
+  claim if result is :slipped(diagnosis) { meanings.explains(diagnosis, last_good, sent.equation) }
   claim if result is :wrong | :always_true {
     every slip in Slip.all { not slips.gives(slip, last_good, sent.equation) }
   }

@@ -2,10 +2,33 @@
 // that a mistake there isn't repeated here.
 import ./form { Form, whole, xs }
 import ./fraction { Fraction }
-import ./linear { Linear }
+import ./linear { Equation, Linear }
 import ./ratio { Ratio }
-import ./slips { Outcome, Slip }
+import ./slips { Diagnosis, Outcome, Slip }
 import ./terms { Bracket, Side, Term }
+import ./working { Line }
+
+// Whether making that slip, on that term of the line before, gives both sides of the line that was
+// sent.
+pub spec fn explains(diagnosis: Diagnosis, before: Line, sent: Equation) -> Bool {
+  opaque
+  (left, right) = terms.sides_of(before)
+  any outcome: Outcome {
+    outcome.term == diagnosis.term
+      and is_made_on_either(diagnosis.slip, left, right, outcome)
+      and has_sides_of(outcome, sent)
+  }
+}
+
+spec fn has_sides_of(outcome: Outcome, sent: Equation) -> Bool {
+  (outcome.left.has_terms_of(sent.left) and outcome.right.has_terms_of(sent.right))
+    or (outcome.left.has_terms_of(sent.right) and outcome.right.has_terms_of(sent.left))
+}
+
+pub spec fn is_made_on_either(slip: Slip, left: Side, right: Side, outcome: Outcome) -> Bool {
+  mirrored = Outcome { term: outcome.term, left: outcome.right, right: outcome.left }
+  is_made(slip, left, right, outcome) or is_made(slip, right, left, mirrored)
+}
 
 // Whether the outcome comes of making the slip on its term, starting from the left side.
 pub spec fn is_made(slip: Slip, left: Side, right: Side, outcome: Outcome) -> Bool {

@@ -2,6 +2,7 @@
 import server/store
 import ./course { Exercise, QuestionNumber }
 import ./marking { Mark }
+import ./meanings
 import ./notation { Unreadable }
 import ./slips { Slip }
 import ./working { Line }
@@ -112,6 +113,7 @@ pub fn Pupil.receive(edit self, text: Str) -> Event {
   claim if working.read_line(text) returns sent {
     if result.mark() is some(:slipped(diagnosis)) {
       slips.gives(diagnosis.slip, reread(work.last_good), sent.equation)
+        and meanings.explains(diagnosis, reread(work.last_good), sent.equation)
     } else if not result.accepts_line() {
       every slip in Slip.all { not slips.gives(slip, reread(work.last_good), sent.equation) }
     }

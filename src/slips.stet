@@ -31,6 +31,7 @@ pub spec fn gives(slip: Slip, before: Line, sent: Equation) -> Bool {
 
 pub fn diagnose(before: Line, sent: Equation) -> Diagnosis? {
   claim if result is some(diagnosis) { gives(diagnosis.slip, before, sent) }
+  claim if result is some(diagnosis) { meanings.explains(diagnosis, before, sent) }
   claim if result is none {
     every slip in Slip.all { not gives(slip, before, sent) }
   }
@@ -57,6 +58,9 @@ pub fn Outcome.reproduces(self, sent: Equation) -> Bool {
 
 // Returns every way to make the slip on the line.
 pub fn apply(slip: Slip, line: Line) -> List<Outcome> {
+  spec sides = terms.sides_of(line)
+  claim every outcome in result { meanings.is_made_on_either(slip, sides.0, sides.1, outcome) }
+
   (left, right) = terms.sides_of(line)
   on_right = apply_on_left(slip, right, left).map(outcome => outcome.turned_round())
   apply_on_left(slip, left, right) + on_right

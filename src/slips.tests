@@ -74,3 +74,94 @@ test "being off by one isn't taken for subtracting an unwritten 1" {
 test "no slip is named for a line that only shares a slip's solution, or for bad arithmetic" {
   expect named("3x + 5 = 20", each("x = 25/3", "6x = 50", "3x - 25 = 0", "3x = 14")) is none
 }
+
+// The claims say that no slip is named wrongly. This is for the ones that could be missed.
+type Factor = Int where 2 <= it <= 9
+type Number = Int where -20 <= it <= 20 and it != 0
+
+// Each has a line, the term that the slip is made on, and the line that a pupil would then write.
+fn made_by_hand(
+  slip: Slip,
+  a: Factor,
+  b: Number,
+  c: Number,
+  d: Number,
+) -> List<(Text, Text, Text)> {
+  match slip {
+    :minus_lost => [
+      ("-{a}x + {b} = {d}", "-{a}x", "{a}x + {b} = {d}"),
+      ("{b} - {a}x = {d}", "-{a}x", "{a}x = {d - b}"),
+      ("-{a}x = {d}", "-{a}x", "x = {d}/{a}"),
+      ("{a}x = -{d.abs()}", "-{d.abs()}", "x = {d.abs()}/{a}"),
+    ]
+    :sign_kept => [
+      ("{a}x + {b} = {c}x + {d}", "{b}", "{a}x = {c}x + {d + b}"),
+      ("{a}x + {b} = {c}x + {d}", "{b}", "{a - c}x = {d + b}"),
+      ("{a}x + {b} = {c}x + {d}", "{b}", "{a + c}x = {d + b}"),
+      ("{a}x + {b} = {c}x + {d}", "{c}x", "{a + c}x = {d - b}"),
+      ("{b} + {a}x + {c} = {d}", "{c}", "{b} + {a}x = {d + c}"),
+      ("100 + {a}x + {c} = {d}", "{100 + c}", "{a}x = {d + 100 + c}"),
+      ("10x + {b} + {a}x = {d}", "{10 + a}x", "{b} = {d} + {10 + a}x"),
+    ]
+    :one_side_only => [
+      ("{a}x + {b} = {d}", "{b}", "{a}x = {d}"),
+      ("{a}x + {b} = {d}", "{b}", "{a}x + {b} = {d - b}"),
+      ("{a}x + {b} = {d}", "{a}x", "x + {b}/{a} = {d}"),
+      ("x/{a} + x = {d}", "x/{a} + x", "{a + 1}x = {d}"),
+    ]
+    :unlike_terms => [("{c}x + {b} = {a}x + {d}", "{b}", "{c + b}x = {a}x + {d}")]
+    :minus_bracket => [
+      ("{c} - {a}(x + {b}) = {d}", "x + {b}", "{c} - {a}x + {a * b} = {d}"),
+      ("-({b} + x + {c})/{a} = {d}", "x + {b + c}", "{-b}/{a} + x/{a} + {c}/{a} = {d}"),
+    ]
+    :half_expanded => [
+      ("{a}(x + {b}) + {c} = {d}", "x + {b}", "{a}x + {b} + {c} = {d}"),
+      ("(x + {b}){a} = {d}", "x + {b}", "x + {a * b} = {d}"),
+      ("{c} - {a}(x + {b}) = {d}", "x + {b}", "{c} - {a}x - {b} = {d}"),
+      ("({c}x + {b})/{a} = {d}", "{c}x + {b}", "{c}x/{a} + {b} = {d}"),
+    ]
+    :term_missed => [
+      ("x/{a} + {b} = {c}x + {d}", "{b}", "x + {b} = {a * c}x + {a * d}"),
+      ("x/{a} + x + {b} = {d}", "{b}", "{a + 1}x + {b} = {a * d}"),
+      ("{a}x + {b} = {d}", "{b}", "x + {b} = {d}/{a}"),
+    ]
+    :not_divided => [
+      ("{a}x = {d}", "{a}x", "x = {d - a}"),
+      ("-{a}x = {d}", "-{a}x", "x = {-a * d}"),
+    ]
+    :divided_again => [("x/{a} = {d}", "x/{a}", "x = {d}/{a}")]
+    :upside_down => [("{a}x = {d}", "{a}x", "x = {a}/{d}")]
+  }
+}
+
+fn both_ways_round(line: Str) -> List<Line> {
+  (left, right) = line.cut('=')
+  [working.read_line(line), working.read_line("{right else ""} = {left}")]
+}
+
+test "a slip that's made by hand is found, with any numbers and either way round" (
+  a: Factor,
+  b: Number,
+  c: Number,
+  d: Number,
+) {
+  for slip in Slip.all {
+    for (good, written, wrong) in made_by_hand(slip, a, b, c, d) {
+      term = working.read_line("{written} = 0").equation.left
+      for before in both_ways_round(good) {
+        for sent in both_ways_round(wrong) {
+          is_found = apply(slip, before)
+            .any(outcome => outcome.term.equals(term) and outcome.reproduces(sent.equation))
+          expect (good, wrong, is_found) == (good, wrong, true)
+
+          // With these numbers, an earlier slip in the list may give the same line.
+          expect diagnose(before, sent.equation) is some(found) and Int(found.slip) <= Int(slip)
+        }
+      }
+    }
+  }
+}
+
+test "a line that equals 0 can't be divided upside down" {
+  expect named("3x = 0", "x = 1/3") is none
+}

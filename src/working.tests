@@ -22,3 +22,14 @@ expect read_line(each("x = 5", "-5 = x", "x = 0", "x = 2.50", "x = -2 1/2")).is_
 expect read_line(each("x = 5/2", "x = -5/2", "x = -(5/2)")).is_answer()
 expect not read_line(each("1x = 5", "-x = 5", "x = 2 + 3", "x = --5", "x = x")).is_answer()
 expect not read_line(each("x = 10/4", "x = 5/1", "x = 2 2/4", "x = 5/-2", "x = 0.1/3")).is_answer()
+
+// This is how a reply writes the term that it names.
+test "a collected term is shown as something that reads back the same" (
+  x_top: i8,
+  x_bottom: u8,
+  top: i8,
+  bottom: u8,
+) {
+  term = read_line("{x_top}x/{Int(x_bottom) + 1} + {top}/{Int(bottom) + 1} = 0").equation.left
+  expect read_line("{term} = 0").equation.left.equals(term)
+}
