@@ -3,14 +3,46 @@
 must only panic explicitly
 
 import ./notation { Unreadable }
-import ./pupil { Event, Pupil }
+import ./pupil { Event, Pupil, Work }
 import ./slips { Diagnosis, Slip }
 import ./sms { Message }
 
 type Remark = Text where sms.fits(it, 106)
 type Prompt = Text where sms.fits(it, 52)
 
+// Whether the text ends with the last good line, or with the exercise if that's too long to quote.
+pub spec fn ends_at(text: Str, lead: Str, work: Work, room: Int) -> Bool {
+  if sms.fits(work.last_good, room) {
+    text.ends_with("{lead} from: {work.last_good}")
+  } else {
+    text.ends_with("{lead} solving: {work.exercise}")
+  }
+}
+
 pub fn reply(event: Event, learner: Pupil) -> Message {
+  // The first word gives the mark.
+  claim result.starts_with("Good.") == (event.mark() is some(:good_step))
+  claim result.starts_with("Correct!") == (event.mark() is some(:solved))
+  claim result.starts_with("Check ") == (event.mark() is some(:slipped(_)))
+  claim if event.mark() is some(:slipped(diagnosis)) { result.starts_with(explain(diagnosis)) }
+
+  // The end says what to work on.
+  claim match event {
+    :enrolled | :skipped_problem | :on_problem(:solved) =>
+      result.ends_with("Q{learner.question}: {learner.problem.exercise}")
+    :on_problem(:slipped(_)) => if learner.practice is some(work) {
+      result.ends_with("Practice first: {work.exercise}")
+    }
+    :on_practice(:solved) | :skipped_practice => if learner.practice is none {
+      ends_at(result, "Back to Q{learner.question}. Go on", learner.problem, 40)
+    }
+    else => if learner.practice is some(work) {
+      ends_at(result, "Practice, go on", work, 30)
+    } else {
+      ends_at(result, "Go on", learner.problem, 40)
+    }
+  }
+
   go_on = resume(learner)
   match event {
     :enrolled =>
@@ -47,6 +79,9 @@ fn resume(learner: Pupil) -> Prompt {
 // A term that's too long to quote is left out. So is a bracket of numbers, since its term is their
 // total, which the pupil never wrote.
 fn explain(diagnosis: Diagnosis) -> Remark {
+  claim result == "Check the {diagnosis.term}: {broken_rule(diagnosis.slip)}"
+    or result == "Check that line: {broken_rule(diagnosis.slip)}"
+
   rule = broken_rule(diagnosis.slip)
   is_total = diagnosis.slip is :minus_bracket | :half_expanded and not diagnosis.term.has_x()
   if not is_total and Remark.of("Check the {diagnosis.term}: {rule}") is some(remark) {

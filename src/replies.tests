@@ -67,6 +67,16 @@ test "a line or a term that's too long for the reply is left out, and still coun
   expect say(edit learner, "x = 1/7").starts_with("Check that line: the division is upside down.")
 }
 
+test "after practice, a line of up to 40 characters is quoted, with the question that it's from" {
+  size = each(40, 41)
+  line = "5x = 10.{"0".repeat(size - 8)}"
+  var learner = Pupil()
+  for text in ["x = 7", line, "x = 50", "x = 12/3"] { _ = say(edit learner, text) }
+  go_on = if size == 40 { "from: {line}" } else { "solving: 5x + 2 = 12" }
+  expect say(edit learner, "x = 4") == "Correct! Back to Q2. Go on {go_on}"
+  expect learner.problem.last_good == line
+}
+
 // Returns the reply to the second of two lines in Q1, without the practice exercise.
 fn remark_on(good: Str, sent: Str) -> Text {
   var learner = Pupil()
