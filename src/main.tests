@@ -4,6 +4,8 @@ import server/scenarios {
   checkpoint, close, power_loss, send_sigterm, set_disk_fault, start, write_bytes,
   write_bytes_until,
 }
+import ./pupil { Pupil }
+import ./replies
 
 with scenarios
 
@@ -63,6 +65,39 @@ test "an answer that arrives on several connections at once is counted once" {
       simulate(only: [], () => tasks.map_index(3, i => relay("gateway-{i}", amina, "x = 7")))
     expect answers.count(answer => answer == "Correct! Q2: 5x + 2 = 12") == 1
     expect place("gateway", amina) == "5x + 2 = 12"
+  })
+}
+
+// Each of these means something else at another place, so a mix-up between pupils would show.
+const texts: List<Text> = ["5x = 35", "5x = 47", "x = 30", "x = 4", "x = 7", "SKIP", "REPEAT"]
+
+data Sending { pupil: Int, text: Int } where 0 <= pupil < 3 and 0 <= text < texts.size
+type Sendings = List<Sending> where it.size <= 12
+
+// One number starts with another, and two differ only in their last digit.
+const phones: List<Text> = [amina, baraka, "{amina}0"]
+
+test "pupils who text at the same time get the replies that each would get alone" (
+  sendings: Sendings,
+) {
+  with_server(() => {
+    for phone in phones { expect relay("before", phone, "hi") == welcome }
+    learners = simulate(only: [], () => tasks.map_index(phones.size, who => {
+      var alone = Pupil()
+      for sending in sendings.filter(sending => sending.pupil == who) {
+        event = alone.receive(texts[sending.text])
+        expect relay("gateway-{who}", phones[who], texts[sending.text])
+          == replies.reply(event, alone)
+      }
+
+      alone
+    }))
+
+    power_loss()
+    start([])
+    for who, alone in learners {
+      expect relay("after", phones[who], "REPEAT") == replies.reply(:asked_to_repeat, alone)
+    }
   })
 }
 

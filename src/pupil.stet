@@ -27,7 +27,7 @@ fn Work.mark(self, sent: Line) -> Mark {
   marking.mark(reread(@exercise).equation, reread(@last_good), sent)
 }
 
-fn reread(text: Str) -> Line {
+pub fn reread(text: Str) -> Line {
   working.read_kept_line(text) catch _ { panic("only readable lines are kept") }
 }
 

@@ -5,26 +5,62 @@ import ./protocol { Phone }
 import ./pupil { Pupil }
 import ./replies
 import ./sms { Message }
+import ./working
 
 pub type State { pupils: store.Table<Phone, Pupil> = store.Table() }
 
 pub State is store.Tables
 
 pub State is saved_state.Stored {
-  fn rules(_before: State, _after: State, edit _tx: saved_state.Tx) {}
+  fn rules(before: State, after: State, edit tx: saved_state.Tx) {
+    is_kept = after.pupils.all_changes(before.pupils, (_, was, now) => if was is some(earlier) {
+      now is some(later) and later.question >= earlier.question
+    } else {
+      true
+    })
+
+    kept_progress =
+      tx.keeps_rule("no pupil is removed or sent back to an earlier question", is_kept)
+    proved require kept_progress
+  }
 }
 
 pub const database = saved_state.Database<State>.new()
 
-// Answers one text. The first from a new number enrolls it, whatever it says.
 pub fn State.answer(edit self, phone: Phone, text: Str) -> Message {
-  edit learner = @pupils.get_to_edit(phone) else return @enroll(phone)
-  event = learner.receive(text)
-  replies.reply(event, learner)
+  // A text changes only its sender's row, and no other row has a say in that or in the reply.
+  claim @pupils.differs_only_at(old @pupils, phone)
+  claim @pupils.row(phone) is some(learner)
+    and (learner, result) == respond((old @pupils).row(phone), text)
+
+  (learner, reply) = respond(@pupils.get(phone), text)
+  @pupils.put(phone, learner)
+  reply
 }
 
-fn State.enroll(edit self, phone: Phone) -> Message {
-  newcomer = Pupil()
-  @pupils.insert(phone, newcomer)
-  replies.reply(:enrolled, newcomer)
+// Returns the sender's new row, and their reply. A first text enrolls them, whatever it says.
+fn respond(take row: Pupil?, text: Str) -> (Pupil, Message) {
+  // A line is called good or correct exactly when it solves the exercise that the pupil is on.
+  spec is_accepted = result.1.starts_with("Good.") or result.1.starts_with("Correct!")
+  claim if old row is some(was) and working.read_line(text) returns sent {
+    is_accepted
+      == sent.equation.shares_solution_with(pupil.reread(was.current_work().exercise).equation)
+  }
+
+  claim if old row is none or working.read_line(text) fails _ { not is_accepted }
+
+  // When practice ends, the pupil is at the question and the line that they left, and is told so.
+  claim if old row is some(was) and was.practice is not none and result.0.practice is none {
+    result.0.question == was.question
+      and result.0.problem == was.problem
+      and replies.ends_at(result.1, "Back to Q{was.question}. Go on", was.problem, 40)
+  }
+
+  var learner = take row else {
+    newcomer = Pupil()
+    return (newcomer, replies.reply(:enrolled, newcomer))
+  }
+
+  event = learner.receive(text)
+  (learner, replies.reply(event, learner))
 }
