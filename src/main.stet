@@ -11,6 +11,10 @@ import server/saved_state
 import ./state { database }
 import ./talk
 
+// The claims in talk cover every way that a pupil's row can change.
+claim never uses saved_state.Database.change except [talk.answer]
+claim never uses talk.answer except [talk.handle_connection]
+
 data Options is cli.Cli {
   listen: net.Address,  // where the SMS gateway connects
   data: cli.File?,      // the folder that holds the pupils' work (data by default)

@@ -15,6 +15,9 @@ pub data Incoming { phone: Phone, text: Text }
 
 // Reads "PHONE TEXT". Any text will do, so that no pupil can break the gateway's connection.
 pub fn parse_incoming(line: [u8]) -> Incoming? {
+  // The sender is what comes before the first space, so nothing in the text can change it.
+  claim if result is some(incoming) { incoming.phone.bytes == line.cut(' ').0 }
+
   (number, text) = line.cut(' ')
   Incoming { phone: try Phone.of(try number.utf8()), text: (text else []).utf8_lossy() }
 }

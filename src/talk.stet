@@ -4,9 +4,10 @@ import server/auth_throttle
 import server/config
 import server/listener
 import server/rules
+import server/saved_state
 import ./protocol { Incoming }
 import ./sms { Message }
-import ./state { database }
+import ./state { State, database }
 
 // This is more than the 255 parts of the longest text that a phone can send.
 const max_line_size = 128 << 10
@@ -22,6 +23,8 @@ pub const options: listener.Options = listener.Options {
 
 pub fn handle_connection(edit connection: listener.Connection, tokens: config.Tokens) {
   // A gateway can speak for any pupil, so it has to sign in first.
+  claim before answer(_) { auth_throttle.verify_token_text returned :valid(_) }
+
   token = protocol.parse_sign_in(connection.read_line(max_sign_in_size))
     else return connection.send("ERR sign in\n")
   match auth_throttle.verify_token_text(connection.socket, token, tokens) {
@@ -35,6 +38,16 @@ pub fn handle_connection(edit connection: listener.Connection, tokens: config.To
 }
 
 fn answer_texts(edit connection: listener.Connection) {
+  // Each text is answered for the number that sent it, and its reply goes to that number.
+  claim before answer(incoming) {
+    last listener.Connection.read_line returned line and protocol.parse_incoming(line) == incoming
+  }
+
+  claim before listener.Connection.send(_, bytes) {
+    bytes == "ERR bad line\n"
+      or (last answer(incoming) returned reply and bytes == "{incoming.phone} {reply}\n")
+  }
+
   loop {
     connection.mark_idle()  // A shutdown doesn't wait for a connection that is between requests.
     line = connection.read_line(max_line_size)
@@ -45,13 +58,22 @@ fn answer_texts(edit connection: listener.Connection) {
   }
 }
 
+const apology: Message =
+  "Sorry, we may have missed that text. Send REPEAT in a while to see where you are."
+
 fn answer(incoming: Incoming) -> Message {
+  claim before State.answer(_, phone, text) { phone == incoming.phone and text == incoming.text }
+
+  // Any reply but the apology is the result of a change that's on disk.
+  claim result == apology
+    or any saved_state.Database<State>.change<Message>(_, _) returned saved { saved == result }
+
   database.change(
     rules.no_caller(),
     (state, _) => state.answer(incoming.phone, incoming.text),
   ) catch e {
     Log.line("can't save a pupil's work: {e}")
-    "Sorry, we may have missed that text. Send REPEAT in a while to see where you are."
+    apology
   }
 }
 
