@@ -22,6 +22,8 @@ const problems_per_topic = 2
 pub type QuestionNumber = u32 where it >= 1
 
 pub fn problem(number: QuestionNumber) -> Exercise {
+  claim never panics  // So whatever numbers are drawn, it fits an Exercise.
+
   var rng = random.new(number)
   x = rng.between(2, 9)
   a = rng.between(3, 6)
@@ -42,6 +44,8 @@ pub fn problem(number: QuestionNumber) -> Exercise {
 // A small exercise in which the slip can be made again. `earlier` is how many the pupil has had,
 // which varies the numbers.
 pub fn practice(slip: Slip, earlier: Size) -> Exercise {
+  claim never panics
+
   var rng = random.new(earlier)
   x = rng.between(3, 5)
   a = rng.between(2, 3)
