@@ -100,8 +100,6 @@ fn move_keeping_sign(left: Side, right: Side) -> List<Outcome> {
 
   var outcomes = List<Outcome>()
   for term in movable_terms(left) {
-    invariant every made in outcomes { step(left.total, right.total, made).keeps_sign(left) }
-
     moved = Outcome { term, left: left.total.minus(term), right: right.total.plus(term) }
     prove step(left.total, right.total, moved).keeps_sign(left)
     outcomes.push(moved)

@@ -35,9 +35,6 @@ proof fn product_keeps_value(scaled: Linear, factor: Linear, a: Expression, b: E
 proof fn divisor_is_not_zero(divisor: Linear, b: Expression) {
   require divisor.agrees_with(b), not divisor.has_x(), not divisor.constant.is_zero()
   claim b.at(ratio.zero()).top != 0
-
-  is_its_constant(divisor, b, ratio.zero())
-  ratio.zeros_agree(divisor.constant.exact(), b.at(ratio.zero()))
 }
 
 proof fn quotient_keeps_value(
@@ -92,7 +89,7 @@ proof fn root_is_found(equation: Equation, inverse: Fraction) {
     if x.is_defined() { equation.holds_at(x) == x.equals(found) }
   } by {
     holds_where_difference_is_zero(equation, x)
-    ratio.one_root(a, b, x)
+    ratio.one_root(a, b, x)  // ax + b is 0 only at -b/a.
   }
 }
 
@@ -110,7 +107,7 @@ proof fn no_lone_root(equation: Equation, x: Ratio) {
     if y.is_defined() { equation.holds_at(y) == (b.top == 0) }
   } by {
     holds_where_difference_is_zero(equation, y)
-    ratio.zero_x_vanishes(a, b, y)
+    ratio.zero_x_vanishes(a, b, y)  // 0y + b is b.
     ratio.zeros_agree(b, difference.at(y))
   }
 

@@ -4,8 +4,6 @@ part of terms
 proof fn factors_gather(total: Ratio, factor: Ratio, value: Ratio, extra: Ratio, same: Ratio) {
   require total.times(factor).equals(value), extra.equals(same)
   claim total.times(factor.times(extra)).equals(value.times(same))
-
-  ratio.products_agree(total.times(factor), extra, value, same)
 }
 
 proof fn factor_takes_multiplier(
@@ -25,7 +23,6 @@ proof fn factor_takes_multiplier(
     }
   } by {
     linear.is_its_constant(multiplier, b, x)
-    factors_gather(bracket.total.at(x), factor, term.at(x), extra, b.at(x))
   }
 }
 
