@@ -78,7 +78,7 @@ fn resume(learner: Pupil) -> Prompt {
 
 // A term that's too long to quote is left out. So is a bracket of numbers, since its term is their
 // total, which the pupil never wrote.
-fn explain(diagnosis: Diagnosis) -> Remark {
+pub fn explain(diagnosis: Diagnosis) -> Remark {
   claim result == "Check the {diagnosis.term}: {broken_rule(diagnosis.slip)}"
     or result == "Check that line: {broken_rule(diagnosis.slip)}"
 

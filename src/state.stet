@@ -1,9 +1,12 @@
 // The saved data, which is one row for each pupil.
 import server/saved_state
 import server/store
+import ./meanings
+import ./notation
 import ./protocol { Phone }
 import ./pupil { Pupil }
 import ./replies
+import ./slips { Diagnosis }
 import ./sms { Message }
 import ./working
 
@@ -49,11 +52,26 @@ fn respond(take row: Pupil?, text: Str) -> (Pupil, Message) {
 
   claim if old row is none or working.read_line(text) fails _ { not is_accepted }
 
-  // When practice ends, the pupil is at the question and the line that they left, and is told so.
+  // A step that's called good is in the row that's saved.
+  claim if result.1.starts_with("Good.") {
+    result.0.current_work().last_good == notation.respell(text)
+  }
+
+  // A slip that a reply names gives the line that was sent.
+  claim if old row is some(was) and result.1.starts_with("Check ") {
+    working.read_line(text) returns sent and any diagnosis: Diagnosis {
+      meanings.explains(diagnosis, pupil.reread(was.current_work().last_good), sent.equation)
+        and result.1.starts_with(replies.explain(diagnosis))
+    }
+  }
+
+  // The question and its line wait through practice, and the reply that ends it gives both.
+  claim if old row is some(was) and (was.practice is not none or result.0.practice is not none) {
+    result.0.question == was.question and result.0.problem == was.problem
+  }
+
   claim if old row is some(was) and was.practice is not none and result.0.practice is none {
-    result.0.question == was.question
-      and result.0.problem == was.problem
-      and replies.ends_at(result.1, "Back to Q{was.question}. Go on", was.problem, 40)
+    replies.ends_at(result.1, "Back to Q{was.question}. Go on", was.problem, 40)
   }
 
   var learner = take row else {
