@@ -4,6 +4,7 @@
 - **Who connects?** The spec names TCP and text messages, but no gateway. We assume an SMS gateway that relays many pupils' texts, each on a line with its phone number.
 - **When does a slip "reproduce" a line?** We apply it to the pupil's last good line, and compare each side once its terms are collected, either way round. Having the same solution isn't enough. So from `3x + 5 = 20`, both `3x = 20 + 5` and `25 = 3x` are a sign slip, but `x = 25/3` is only called wrong.
 - **Does every wrong step lead to practice?** We assume not. If no known slip explains it, there's nothing to set an exercise about, so the pupil just tries again.
+- **Is `2·5` a product or a decimal?** We read the raised dot as "times", so that's 10. Some schools write the decimal point that way, and such a pupil's good line would be called wrong.
 
 ## Rules that must always hold
 1. If my line is a linear equation with the same solution, it's accepted, whatever method I used. No other line is.

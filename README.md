@@ -42,9 +42,19 @@ The first text from a number enrolls it. After that, a text is one of these:
 The ten slips that the tutor knows are listed, with examples, at the top of src/slips.stet.
 
 ## What's proved
-- Marking accepts a line exactly when it has one solution and that's the exercise's. Multiplying out, collecting terms and solving are exact for numbers of any size. They refuse a line only if it multiplies x by x, or divides by x or 0. Reading the pupil's characters, and passing marking the right exercise and last line, are only tested.
-- Marking names a slip only if making it on the last good line gives both sides of the line that was sent, once their terms are collected. It names one whenever a known slip gives a wrong line. What each slip does to a line, and the words for it, are only tested.
-- Neither a slip nor anything sent during practice changes the pupil's problem or their last good line in it. A slip in the problem starts the practice, and only solving or skipping it ends it.
-- Every reply has at most 160 characters, each of which takes one place in a text message. This relies on each exercise having at most 24 such characters, which is checked as it's set.
+These start from a line's expressions, once its characters have been read.
 
-The rest is only tested. That includes telling a finished answer from a good step, that each exercise has one solution, sign-in, keeping pupils apart, and that confirmed work survives a crash or a power failure.
+- **Marking.** A reply begins "Good." or "Correct!" exactly when the line has one solution, and it's that of the exercise that the pupil is on. A line is refused before marking exactly when it multiplies x by x, or divides by x or 0. A good step becomes the last good line, and that never has another solution than its exercise.
+- **Exact numbers.** Turning a decimal's digits into a fraction, multiplying out, collecting terms and solving are exact at any size.
+- **Slips.** A reply names a slip only if making it on the pupil's last good line gives both sides of the line that they sent, once their terms are collected. If it names a term, that's the one that the slip was made on. src/meanings.stet defines each slip apart from the code that looks for it. A wrong line gets a slip's name whenever one that the search makes gives it. That the search makes each slip in every place is only tested.
+- **Practice.** A slip in the problem starts the practice, and only solving or skipping it ends it. Nothing in between changes the problem or its last good line. The reply that ends it gives that question's number and that line, or the problem itself if the line can't be quoted in 40 characters.
+- **One message.** Every reply has at most 160 characters, each of which takes one place in a text message.
+- **Keeping pupils apart.** A text changes only the row of the number at the start of its line. Its reply depends on no other row, and goes to that number. No text is answered before a token has been accepted.
+- **Saving.** Every reply but the apology for a failed save comes after the store has confirmed its change. No change removes a pupil or sends them back to an earlier question. These and the last item take the store's word for what it does.
+
+## What's only tested
+- Reading the pupil's characters. Short lines are compared with a second reader, and long drawn ones with Python's fractions.
+- The words for each slip, and how a term is written in a reply.
+- Telling a finished answer from a good step, and that each exercise has one solution.
+- That the right token signs in and no other does, and that confirmed work survives a crash or a power failure.
+- That a text gets a reply at all, since the proofs are about calls that return. It's checked at run time that a saved line can still be read. If one couldn't, the text would get no reply and change nothing.
