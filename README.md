@@ -50,7 +50,7 @@ These start from a line's expressions, once its characters have been read.
 - **Practice.** A slip in the problem starts the practice, and only solving or skipping it ends it. Nothing in between changes the problem or its last good line. The reply that ends it gives that question's number and that line, or the problem itself if the line can't be quoted in 40 characters.
 - **One message.** Every reply has at most 160 characters, each of which takes one place in a text message.
 - **Keeping pupils apart.** A text changes only the row of the number at the start of its line. Its reply depends on no other row, and goes to that number. No text is answered before a token has been accepted.
-- **Saving.** Every reply but the apology for a failed save comes after the store has confirmed its change. No change removes a pupil or sends them back to an earlier question. These and the last item take the store's word for what it does.
+- **Saving.** Every reply but the apology for a failed save comes after the store has confirmed its change. No change removes a pupil or sends them back to an earlier question. The proofs about rows and saving take the store's word for what it does.
 
 ## What's only tested
 - Reading the pupil's characters. Short lines are compared with a second reader, and long drawn ones with Python's fractions.
