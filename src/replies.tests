@@ -106,6 +106,13 @@ test "each slip has its own words" {
     == "Check the 5x: the division is upside down. Divide by the number that multiplies x."
 }
 
+test "a pupil who divides by a fraction is marked as a teacher would mark them" {
+  expect remark_on("x/2 = 3.5", "x = 3.5 ÷ 1/2") == "Good. Go on from: x = 3.5 / (1/2)"
+  expect remark_on("2/3x = 14/3", "x = 14/3 / 2/3") == "Good. Go on from: x = 14/3 / (2/3)"
+  expect remark_on("2x = 14", "x = 14 ÷ 1/2")
+    == "Check the 2x: x is multiplied by a number. Divide to undo that."
+}
+
 test "a bracket of numbers isn't named by its total" {
   half_expanded = "Check that line: the number outside a bracket acts on every term inside."
   expect remark_on("x = (41 - 6)/5", "x = 41 - 6/5") == half_expanded
