@@ -66,6 +66,8 @@ def solution(equation):
 # comes from how it was built, so nothing here reads the text as the server has to.
 Piece = namedtuple("Piece", "text a b")
 MINUS, TIMES, DIVIDE, BRACKETS = "-−–—", "*×·", "/÷", ["()", "[]", "{}"]
+# A number after a division sign that can't be a fraction's bar. A bar may yet follow it.
+DIVISOR = rf"(?:÷|\s/|/\s)\s*[{MINUS}]*[\d.]+"
 
 
 def spaced(rng, symbols):
@@ -101,6 +103,13 @@ def draw_factor(rng, depth, may_have_x):
     return draw_number(rng)
 
 
+def draw_division_by_fraction(rng):
+    """Returns a text such as " ÷ 2/3", and what it divides by."""
+    sign = rng.choice([spaced(rng, "÷"), " / ", " /", "/ "])
+    top, bottom = rng.choices(["1", "2", "3", "47", "2.5", ".5", "-1", "-3", "-0.25"], k=2)
+    return f"{sign}{top}/{bottom}".replace("-", rng.choice(MINUS)), Fraction(top) / Fraction(bottom)
+
+
 def draw_term(rng, depth, may_have_x):
     """Factors go from left to right, as in 1/2x and (x + 1)3, and at most one has an x."""
     text, a, b = draw_factor(rng, depth, may_have_x)
@@ -108,10 +117,16 @@ def draw_term(rng, depth, may_have_x):
         top, bottom = rng.randrange(1, 10), rng.randrange(1, 10)
         text, a, b = f"{top}/{bottom}x", Fraction(top, bottom), Fraction(0)
     for _ in range(rng.randrange(3)):
+        if rng.random() < 0.1:
+            division, fraction = draw_division_by_fraction(rng)
+            text, a, b = text + division, a / fraction, b / fraction
+            continue
         if rng.random() < 0.4:
-            divisor = draw_factor(rng, depth, False)
+            divisor, sign = draw_factor(rng, depth, False), spaced(rng, DIVIDE)
+            if sign == "/" and re.search(DIVISOR + "$", text):
+                sign = " / "  # It's a second division, and mustn't look like a fraction's bar.
             if divisor.b != 0:
-                text, a, b = text + spaced(rng, DIVIDE) + divisor.text, a / divisor.b, b / divisor.b
+                text, a, b = text + sign + divisor.text, a / divisor.b, b / divisor.b
             continue
         factor = draw_factor(rng, depth, may_have_x and "x" not in text.lower())
         first = factor.text[0]
@@ -137,7 +152,8 @@ def draw_line(rng, answer):
         error = rng.choice([0, 0, 1, Fraction(1, 10**30)])
         gap = (left.a - right.a) * answer + left.b - right.b + error
         line = f"{left.text}{spaced(rng, '=')}{right.text} + {gap}{rng.choice(['', '.'])}"
-        if len(line) <= 1000:
+        added_brackets = 2 * len(re.findall(DIVISOR + "/", line))
+        if len(line) + added_brackets <= 1000:
             DRAWN.append(line)
             return line, error == 0 and left.a != right.a
 
@@ -162,7 +178,7 @@ def work_through_course(number):
 def check_variety():
     mixed_number, half_of_x, factor_after_bracket = r"\d \d+/\d", r"\d/\d+x", r"\)\d"
     phone_symbols = map(re.escape, "−–—×·÷[{X\u00a0")
-    for form in [mixed_number, half_of_x, factor_after_bracket, *phone_symbols]:
+    for form in [mixed_number, half_of_x, factor_after_bracket, DIVISOR + r"/\d", *phone_symbols]:
         assert sum(bool(re.search(form, line)) for line in DRAWN) >= 10, form
 
 
