@@ -23,5 +23,6 @@
 - A reply names a term as it is once collected, so `0.5x` is `x/2`. It names no bracket that holds only numbers.
 - A line or a term that's too long to quote is left out of the reply, and never cut short.
 - `1/2x` is half of x. `3x4` is refused, since x may have been meant as "times". So are powers, and a second `=`.
+- `6 ÷ 1/2` and `6 / 1/2` divide 6 by a half, and are written back as `6 / (1/2)`. Those brackets count toward a line's 1,000 characters. Other divisions go from left to right, as in `6/1/2` and `6 ÷ 1 ÷ 2`.
 - `x = 5/2`, `x = 2.5` and `x = 2 1/2` each finish a problem. `x = 10/4` is only a good step.
 - Everyone gets the same problems in the same order: two on each of eight topics, which then come round again with new numbers.

@@ -112,19 +112,53 @@ pub fn respell(text: Str) -> Text {
   var plain = ""
   for char in text.chars { plain.push_char(plain_char(char)) }
 
-  plain.words().list().join(" ")
+  respell_divisions(plain.words().list().join(" "))
 }
 
 fn plain_char(char: Char) -> Char {
   match char {
     '×' | '·' => '*'
-    '÷' => '/'
     '−' | '–' | '—' => '-'
     '[' | '{' => '('
     ']' | '}' => ')'
     '\u{a0}' => ' '
     else => char.lower_ascii()
   }
+}
+
+// In 6 ÷ 1/2 and 6 / 1/2, the first sign divides and the second is a fraction's bar. Both become
+// 6 / (1/2), since `parse` takes divisions from left to right.
+fn respell_divisions(line: Str) -> Text {
+  var input = scan.new(line), plain = ""
+  while input.next() is some(char) {
+    is_spaced = plain.ends_with(" ") or input.rest.starts_with(" ")
+    plain.push_char(if char == '÷' { '/' } else { char })
+    if char == '÷' or (char == '/' and is_spaced) {
+      plain.add(input.eat_while(" "))
+      if eat_fraction(edit input) is some(divisor) { plain.add("({divisor})") }
+    }
+  }
+
+  plain
+}
+
+// Consumes two numbers with a / and no space between them, if that's what comes next.
+fn eat_fraction(edit input: Scanner) -> Text? {
+  var ahead = input
+  if not (eat_numeral(edit ahead) and ahead.eat("/") and eat_numeral(edit ahead)) { return none }
+
+  // In 2/3 1/2, the 3 begins a mixed number.
+  if ahead.rest.trim_start().get(0) is some('0'..='9') { return none }
+  start = input.offset()
+  input = ahead
+  input.text_since(start)
+}
+
+fn eat_numeral(edit input: Scanner) -> Bool {
+  _ = input.eat("-")
+  var ahead = copy input
+  numeral = ahead.eat_while(digits_and_point).trim_suffix(".")  // That may be a full stop.
+  not numeral.is_empty() and input.eat(numeral)
 }
 
 // Returns the two sides of a respelled line.

@@ -31,6 +31,17 @@ test "a phone's capitals, symbols and full stop are read" {
   expect reading("  X ÷ 2\t=\u{a0}3 × [4 − 1]. ") == "(x / 2) = (3 * (4 + -1))"
 }
 
+test "a fraction after ÷, or after a / with a space beside it, is one divisor" {
+  expect reading("x = 6{each("÷", " ÷ ", " / ", " /", "/ ")}1/2") == "x = (6 / (1 / 2))"
+  expect respell("x ÷ -2/3 + 1 = 6 ÷ 1.5/2.5.") == "x / (-2/3) + 1 = 6 / (1.5/2.5)."
+}
+
+test "other divisions go from left to right" {
+  expect reading("x = {each("8/4/2", "8 / 4 / 2", "8÷4÷2", "8/4 ÷ 2")}") == "x = ((8 / 4) / 2)"
+  expect reading("x = 6 ÷ 2/3 1/2") == "x = ((6 / 2) / 7/2)"
+  expect reading(each("x = 6 ÷", "x = 6 ÷ 1/", "x = 6 ÷ 1/2 3")) fails :garbled
+}
+
 test "a line that can't be read says why" {
   expect reading(each("", "hello", "5")) fails :no_equals
   expect reading("x = 15/3 = 5") fails :many_equals

@@ -7,6 +7,10 @@ test "an equation is solved exactly" {
   expect solve("x/{"7".repeat(400)} = 1") == "7".repeat(400)
 }
 
+test "a saved line isn't respelled, so it keeps the solution that it was accepted for" {
+  expect read_kept_line("x = 14 / 1/2").equation.has_same_solution(read_line("x = 7").equation)
+}
+
 test "an equation whose x terms cancel has no one solution" {
   expect solve(each("x = x", "x + 1 = x", "3(5) + 5 = 20", "0x = 0")) is none
   expect read_line("2(x + 1) = 2x + 2").equation.is_always_true()
