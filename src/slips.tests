@@ -17,6 +17,12 @@ test "a sign that's kept while like terms are collected in one step" {
   expect named("5x + 3 = 2x + 12", "3 + 12 = 2x + 5x") == "sign_kept 12"
 }
 
+test "a term that stayed where it was isn't said to have crossed the =" {
+  expect named("5x = 35", each("5x = -35", "-5x = 35")) is none
+  expect named("5x + 6 = 41", "5x = 6 - 41") is none
+  expect named("x = 35/5", "x = -7") is none
+}
+
 test "a term that's subtracted from one side only" {
   expect named("3x + 5 = 20", each("3x = 20", "3x + 5 = 15")) == "one_side_only 5"
   expect named("5x + 3 = 2x + 12", "5x + 3 = 12") == "one_side_only 2x"
