@@ -9,15 +9,29 @@ import ./terms { Bracket, Side, Term }
 import ./working { Line }
 
 // Whether making that slip, on that term of the line before, gives both sides of the line that was
-// sent.
+// sent. That may be written either way round, unless turning it round undoes the slip's crossing.
 pub spec fn explains(diagnosis: Diagnosis, before: Line, sent: Equation) -> Bool {
   opaque
+  if diagnosis.slip is :sign_kept and stays_put(diagnosis.term, before.equation, sent) {
+    return false
+  }
+
   (left, right) = terms.sides_of(before)
   any outcome: Outcome {
     outcome.term == diagnosis.term
       and is_made_on_either(diagnosis.slip, left, right, outcome)
       and has_sides_of(outcome, sent)
   }
+}
+
+// Neither side has gained or lost any of that kind of term, so the pupil can see that none crossed.
+pub spec fn stays_put(term: Linear, before: Equation, sent: Equation) -> Bool {
+  has_as_much(term, before.left, sent.left) and has_as_much(term, before.right, sent.right)
+}
+
+spec fn has_as_much(term: Linear, before: Linear, after: Linear) -> Bool {
+  (was, now) = (before.exact(), after.exact())
+  if term.exact().has_x() { was.a.equals(now.a) } else { was.b.equals(now.b) }
 }
 
 spec fn has_sides_of(outcome: Outcome, sent: Equation) -> Bool {
