@@ -26,7 +26,7 @@ pub data Outcome { term: Linear, left: Linear, right: Linear }
 pub data Diagnosis { slip: Slip, term: Linear }
 
 pub spec fn gives(slip: Slip, before: Line, sent: Equation) -> Bool {
-  any outcome in apply(slip, before) { outcome.reproduces(sent) }
+  any outcome in apply(slip, before) { outcome.accounts_for(slip, before.equation, sent) }
 }
 
 pub fn diagnose(before: Line, sent: Equation) -> Diagnosis? {
@@ -37,13 +37,25 @@ pub fn diagnose(before: Line, sent: Equation) -> Diagnosis? {
   }
 
   for slip in Slip.all {
-    matching = apply(slip, before).filter(outcome => outcome.reproduces(sent))
+    matching =
+      apply(slip, before).filter(outcome => outcome.accounts_for(slip, before.equation, sent))
     same_way_round = matching.first_where(outcome => outcome.left.equals(sent.left))
     likeliest = (same_way_round else matching.first()) else continue
     return Diagnosis { slip, term: likeliest.term }
   }
 
   none
+}
+
+// Turning a line round can put a term back where it began, and then the pupil never moved it.
+fn Outcome.accounts_for(self, slip: Slip, before: Equation, sent: Equation) -> Bool {
+  if not @reproduces(sent) { return false }
+  if slip is not :sign_kept { return true }
+  if @term.has_x() {
+    not before.left.coefficient.equals(sent.left.coefficient)
+  } else {
+    not before.left.constant.equals(sent.left.constant)
+  }
 }
 
 // It isn't enough to have the same solution, since many unrelated mistakes share one.

@@ -160,8 +160,16 @@ test "a slip that's made by hand is found, with any numbers and either way round
             .any(outcome => outcome.term.equals(term) and outcome.reproduces(sent.equation))
           expect (good, wrong, is_found) == (good, wrong, true)
 
+          // If all the x terms cross and the line is then turned round, they're where they began.
+          diagnosis = diagnose(before, sent.equation)
+          x_stayed = before.equation.left.x_part().equals(sent.equation.left.x_part())
+          if slip is :sign_kept and term.has_x() and x_stayed {
+            expect not (diagnosis?.slip == slip and diagnosis?.term.has_x() == true)
+            continue
+          }
+
           // With these numbers, an earlier slip in the list may give the same line.
-          expect diagnose(before, sent.equation) is some(found) and Int(found.slip) <= Int(slip)
+          expect diagnosis is some(found) and Int(found.slip) <= Int(slip)
         }
       }
     }
