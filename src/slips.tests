@@ -53,6 +53,13 @@ test "multiplying or dividing only part of the line" {
   expect named("2x - 6 = 10", "x - 6 = 5") == "term_missed -6"
 }
 
+test "multiplying or dividing part of the line by a number that leaves several xs" {
+  expect named("(4x - 1)/2 = 28", "4x - 1 = 28") == "one_side_only 2x"
+  expect named("6x - 4 = 20", "3x - 2 = 20") == "one_side_only 6x"
+  expect named("6x - 4 = 20", "3x - 4 = 10") == "term_missed -4"
+  expect named("3 - 3x = 12", "3x - 3 = 12") == "one_side_only -3x"
+}
+
 test "the wrong operation in the last step" {
   expect named("3x = 15", each("x = 15 - 3", "x = 45")) == "not_divided 3x"
   expect named("6 = x/3", "x = 2") == "divided_again x/3"
@@ -71,6 +78,7 @@ test "a minus sign that's lost" {
   expect named("-x = 5", "x = 5") == "minus_lost -x"
   expect named("3x = -15", "x = 5") == "minus_lost -15"
   expect named("7 - 2x = 1", "2x = 1 - 7") == "minus_lost -2x"
+  expect named("21 - 2x = x", "21 + 2x = x") == "minus_lost -2x"
 }
 
 test "being off by one isn't taken for subtracting an unwritten 1" {
