@@ -184,6 +184,49 @@ test "a slip that's made by hand is found, with any numbers and either way round
   }
 }
 
+// Whether that slip is named, or an earlier one in the list that gives the same line.
+fn is_recognized(slip: Slip, good: Str, wrong: Str) -> Bool {
+  both_ways_round(good).all(before => both_ways_round(wrong).all(sent => {
+    diagnose(before, sent.equation) is some(found) and Int(found.slip) <= Int(slip)
+  }))
+}
+
+test "a slip on one side is found whatever is on the other, and whatever the factor" (
+  a: Factor,
+  b: Number,
+  c: Number,
+  d: Number,
+  top: Number,
+  bottom: Factor,
+) {
+  factor = "({top}/{bottom})"
+  for other in ["{d}", "{c}x", "{c}x + {d}"] {
+    line = "{a}x + {b} = {other}"
+    expect is_recognized(:minus_lost, "-{line}", line)
+    expect is_recognized(:minus_lost, "-{line}", "{a}x = {other} - {b}")
+    expect is_recognized(:sign_kept, line, "{a}x = {other} + {b}")
+    expect is_recognized(:one_side_only, line, "{a}x = {other}")
+    expect is_recognized(:one_side_only, line, "{factor}({a}x + {b}) = {other}")
+    expect is_recognized(:unlike_terms, line, "{a + b}x = {other}")
+    expect is_recognized(:term_missed, line, "{factor}{a}x + {b} = {factor}({other})")
+
+    bracketed = "-{a}(x + {b}) = {other}"
+    expect is_recognized(:minus_bracket, bracketed, "-{a}x + {a * b} = {other}")
+    expect is_recognized(:half_expanded, bracketed, "-{a}x + {b} = {other}")
+  }
+}
+
+// Any number of xs is some multiple of the right one, so the claims would allow a slip here.
+test "x terms that are added up wrongly aren't taken for a side that was multiplied" (
+  a: Factor,
+  d: Number,
+) {
+  for miscounted in [a + 19, a + 21] {
+    expect named("20x + {a}x = {d}", "{miscounted}x = {d}") is none
+    expect named("20x + {a}x + 100 = 0", "{miscounted}x + 100 = 0") is none
+  }
+}
+
 test "a line that equals 0 can't be divided upside down" {
   expect named("3x = 0", "x = 1/3") is none
 }
