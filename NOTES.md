@@ -18,6 +18,8 @@
 - A line isn't linear if it anywhere multiplies x by x or divides by x, even if that would cancel, as in `0x*x + x = 7` or `x/(x - x + 1) = 7`. A pupil whose saved last good line is like that can still go on from it.
 - If several slips give the same line, the first in `Slip`'s list is named. A line that took two different slips is only called wrong.
 - A term isn't said to have crossed the `=` if its kind, x terms or numbers, is on each side just as before. So from `5x + 6 = 41`, `6 - 41 = 5x` is a sign slip, but `5x = 6 - 41` is only called wrong.
+- If only the x terms on one side changed, a multiplying slip is named only if that left one x or cleared their fraction, once collected. So from `9x - 5x = 28`, `3x = 28` is just bad arithmetic.
+- No slip is named for subtracting the whole of a side from just one side, as in `5x = 0` from `5x = 35`, or for a wrong operation on the unwritten 1 in `x` or `-x`.
 - In the last step, x counts as divided by a number only in a term such as `x/3` or `0.5x`. In `2.5x` or `2x/3` it counts as multiplied.
 - A slip during practice is named, but starts no second detour.
 - A line that's good for the problem, but is sent during practice, is called good and has to be sent again afterward. If a slip in the practice exercise gives that line too, the slip is named instead.

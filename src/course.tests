@@ -18,7 +18,7 @@ test "every practice exercise is short, and its slip can be made and recognized 
     expect needs_solving(exercise) and exercise.size <= 13
 
     start = working.read_line(exercise)
-    expect slips.apply(slip, start).any(outcome => {
+    expect slips.apply(slip, start, start.equation).any(outcome => {
       sent = Equation { left: outcome.left, right: outcome.right }
       not sent.has_same_solution(start.equation) and slips.diagnose(start, sent)?.slip == slip
     })

@@ -21,7 +21,7 @@ fn text_for(move: Move, work: Work) -> Text {
   (left, right) = (line.equation.left, line.equation.right)
   match move {
     :make_slip(slip, choice) => {
-      outcomes = slips.apply(slip, line)
+      outcomes = slips.apply(slip, line, line.equation)
       if outcomes.is_empty() { return "" }
       outcome = outcomes[Int(choice) % outcomes.size]
       "{outcome.left} = {outcome.right}"

@@ -26,7 +26,7 @@ pub data Outcome { term: Linear, left: Linear, right: Linear }
 pub data Diagnosis { slip: Slip, term: Linear }
 
 pub spec fn gives(slip: Slip, before: Line, sent: Equation) -> Bool {
-  any outcome in apply(slip, before) { outcome.accounts_for(slip, before.equation, sent) }
+  any outcome in apply(slip, before, sent) { outcome.accounts_for(slip, before.equation, sent) }
 }
 
 pub fn diagnose(before: Line, sent: Equation) -> Diagnosis? {
@@ -38,7 +38,7 @@ pub fn diagnose(before: Line, sent: Equation) -> Diagnosis? {
 
   for slip in Slip.all {
     matching =
-      apply(slip, before).filter(outcome => outcome.accounts_for(slip, before.equation, sent))
+      apply(slip, before, sent).filter(outcome => outcome.accounts_for(slip, before.equation, sent))
     same_way_round = matching.first_where(outcome => outcome.left.equals(sent.left))
     likeliest = (same_way_round else matching.first()) else continue
     return Diagnosis { slip, term: likeliest.term }
@@ -68,29 +68,31 @@ pub fn Outcome.reproduces(self, sent: Equation) -> Bool {
     or (@left.equals(sent.right) and @right.equals(sent.left))
 }
 
-// Returns every way to make the slip on the line.
-pub fn apply(slip: Slip, line: Line) -> List<Outcome> {
+// Returns every way to make the slip on the line. A pupil can multiply by any number, so `sent`
+// shows which of those are worth trying.
+pub fn apply(slip: Slip, line: Line, sent: Equation) -> List<Outcome> {
   spec sides = terms.sides_of(line)
   claim every outcome in result { meanings.is_made_on_either(slip, sides.0, sides.1, outcome) }
 
   (left, right) = terms.sides_of(line)
-  on_right = apply_on_left(slip, right, left).map(outcome => outcome.turned_round())
-  apply_on_left(slip, left, right) + on_right
+  on_right = apply_on_left(slip, right, left, sent).map(outcome => outcome.turned_round())
+  apply_on_left(slip, left, right, sent) + on_right
 }
 
 fn Outcome.turned_round(self) -> Outcome { Outcome { term: @term, left: @right, right: @left } }
 
-fn apply_on_left(slip: Slip, left: Side, right: Side) -> List<Outcome> {
+fn apply_on_left(slip: Slip, left: Side, right: Side, sent: Equation) -> List<Outcome> {
   claim every outcome in result { meanings.is_made(slip, left, right, outcome) }
 
   match slip {
     :minus_lost => lose_minus(left.total, right.total)
     :sign_kept => move_keeping_sign(left, right)
-    :one_side_only => subtract_from_one_side(left, right) + scale_one_side(left.total, right.total)
+    :one_side_only =>
+      subtract_from_one_side(left, right) + scale_one_side(left.total, right.total, sent)
     :unlike_terms => join_unlike_terms(left, right)
     :minus_bracket => expand_keeping_signs(left, right)
     :half_expanded => expand_one_term(left, right)
-    :term_missed => scale_all_but_number(left.total, right.total)
+    :term_missed => scale_all_but_number(left.total, right.total, sent)
     :not_divided => undo_without_dividing(left.total, right.total)
     :divided_again => divide_again(left.total, right.total)
     :upside_down => divide_upside_down(left.total, right.total)
@@ -218,24 +220,34 @@ fn expand_unevenly(bracket: Bracket, chosen: Linear, wrong_factor: Fraction) -> 
 
 // ## Slips in multiplying and dividing
 
-// What a pupil might multiply a side by: to leave one x, or to clear its fraction.
-fn useful_factors(side: Linear) -> List<Fraction> {
+// What a pupil might multiply a side's x terms by: to leave one x, to clear its fraction, or to get
+// the x terms that they sent. Some factor gives any x terms at all, so that last kind is only tried
+// if something else was multiplied too, which can bear it out.
+fn likely_factors(side: Linear, also_multiplied: Linear, sent: Equation) -> List<Fraction> {
+  claim result.is_empty() or side.exact().has_x()
+
   inverse = side.coefficient.reciprocal() else return []
-  [inverse, side.coefficient.lowest_denominator()]
+  var factors: List<Fraction> = [inverse, side.coefficient.lowest_denominator()]
+  if also_multiplied.is_zero() { return factors }
+  for scaled in [sent.left, sent.right] {
+    if scaled.has_x() { factors.push(scaled.coefficient.times(inverse)) }
+  }
+
+  factors
 }
 
-fn scale_one_side(left: Linear, right: Linear) -> List<Outcome> {
+fn scale_one_side(left: Linear, right: Linear, sent: Equation) -> List<Outcome> {
   claim every outcome in result { step(left, right, outcome).scales_once() }
 
-  useful_factors(left)
+  likely_factors(left, left.number_part(), sent)
     .map(factor => Outcome { term: left.x_part(), left: left.times(factor), right })
 }
 
-fn scale_all_but_number(left: Linear, right: Linear) -> List<Outcome> {
+fn scale_all_but_number(left: Linear, right: Linear, sent: Equation) -> List<Outcome> {
   claim every outcome in result { step(left, right, outcome).misses_number() }
 
   term = left.number_part()
-  useful_factors(left).map(factor => {
+  likely_factors(left, right, sent).map(factor => {
     Outcome { term, left: left.x_part().times(factor).plus(term), right: right.times(factor) }
   })
 }
@@ -279,7 +291,6 @@ fn lose_minus(left: Linear, right: Linear) -> List<Outcome> {
   claim every outcome in result { step(left, right, outcome).loses_minus() }
 
   inverse = left.coefficient.reciprocal() else return []
-  if right.has_x() { return [] }
 
   // An x term may lose its minus as it's copied, or as the number beside it is moved away.
   var outcomes = List<Outcome>()
@@ -290,7 +301,8 @@ fn lose_minus(left: Linear, right: Linear) -> List<Outcome> {
   }
 
   // Either side may lose its minus in the last division.
-  if left.constant.is_zero() and (inverse.is_negative() or right.constant.is_negative()) {
+  is_last_step = left.constant.is_zero() and not right.has_x()
+  if is_last_step and (inverse.is_negative() or right.constant.is_negative()) {
     answer = right.constant.times(inverse).negated()
     proof ratio.times_undoes_division(
       right.constant.exact(),

@@ -164,7 +164,7 @@ test "a slip that's made by hand is found, with any numbers and either way round
       term = working.read_line("{written} = 0").equation.left
       for before in both_ways_round(good) {
         for sent in both_ways_round(wrong) {
-          is_found = apply(slip, before)
+          is_found = apply(slip, before, sent.equation)
             .any(outcome => outcome.term.equals(term) and outcome.reproduces(sent.equation))
           expect (good, wrong, is_found) == (good, wrong, true)
 
@@ -204,11 +204,18 @@ test "a slip on one side is found whatever is on the other, and whatever the fac
     line = "{a}x + {b} = {other}"
     expect is_recognized(:minus_lost, "-{line}", line)
     expect is_recognized(:minus_lost, "-{line}", "{a}x = {other} - {b}")
-    expect is_recognized(:sign_kept, line, "{a}x = {other} + {b}")
     expect is_recognized(:one_side_only, line, "{a}x = {other}")
     expect is_recognized(:one_side_only, line, "{factor}({a}x + {b}) = {other}")
     expect is_recognized(:unlike_terms, line, "{a + b}x = {other}")
     expect is_recognized(:term_missed, line, "{factor}{a}x + {b} = {factor}({other})")
+
+    // If it's the line's only number, turning the line round would put it back where it began.
+    moved = "{a}x = {other} + {b}"
+    if other == "{c}x" {
+      expect named(line, moved) == "sign_kept {b}"
+    } else {
+      expect is_recognized(:sign_kept, line, moved)
+    }
 
     bracketed = "-{a}(x + {b}) = {other}"
     expect is_recognized(:minus_bracket, bracketed, "-{a}x + {a * b} = {other}")
