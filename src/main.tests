@@ -122,6 +122,18 @@ test "a step that can't be saved gets an apology" {
   })
 }
 
+test "a pupil's reply doesn't wait for the texts that are queued behind theirs" {
+  with_server(() => {
+    expect relay("before", amina, "hi") == welcome
+    set_disk_fault(:slow(1s))
+    since = checkpoint()
+    first = exchange("gateway", "{amina} x = 7\n{"{baraka} SKIP\n".repeat(6)}", 1)
+    expect first == "OK\n{amina} Correct! Q2: 5x + 2 = 12\n"
+    elapsed_ms = checkpoint().at - since.at
+    expect elapsed_ms < 2000
+  })
+}
+
 test "a client without the token can't speak for a pupil" {
   with_server(() => {
     expect relay("gateway", amina, "hi") == welcome
