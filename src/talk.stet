@@ -48,6 +48,13 @@ fn answer_texts(edit connection: listener.Connection) {
       or (last answer(incoming) returned reply and bytes == "{incoming.phone} {reply}\n")
   }
 
+  // Each text is answered, and its reply has gone out, before the next is read.
+  claim before listener.Connection.read_line {
+    (after listener.Connection.read_line returned _ { answer returned _ })
+      and (after answer returned _ { listener.Connection.send returned _ })
+      and (after listener.Connection.send returned _ { listener.Connection.flush returned _ })
+  }
+
   loop {
     connection.mark_idle()  // A shutdown doesn't wait for a connection that is between requests.
     line = connection.read_line(max_line_size)
