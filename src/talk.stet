@@ -62,6 +62,7 @@ fn answer_texts(edit connection: listener.Connection) {
     // A bad line closes the connection, since it may be the rest of a text that was split.
     incoming = protocol.parse_incoming(line) else return connection.send("ERR bad line\n")
     connection.send("{incoming.phone} {answer(incoming)}\n")
+    connection.flush()  // Otherwise it's held back while the texts behind it wait for the disk.
   }
 }
 
