@@ -31,6 +31,13 @@ test "a phone's capitals, symbols and full stop are read" {
   expect reading("  X ÷ 2\t=\u{a0}3 × [4 − 1]. ") == "(x / 2) = (3 * (4 + -1))"
 }
 
+test "a line that looks just like a readable one is read" {
+  space = each("\u{2009}", "\u{202f}", "\u{3000}")
+  unseen = each("", "\u{200b}", "\u{200e}", "\u{feff}")
+  hyphen = each("-", "\u{2010}", "\u{2011}", "\u{2012}")
+  expect respell("{unseen}5x{space}= 4{unseen}1 {hyphen} 6{space}") == "5x = 41 - 6"
+}
+
 test "a fraction after ÷, or after a / with a space beside it, is one divisor" {
   expect reading("x = 6{each("÷", " ÷ ", " / ", " /", "/ ")}1/2") == "x = (6 / (1 / 2))"
   expect respell("x ÷ -2/3 + 1 = 6 ÷ 1.5/2.5.") == "x / (-2/3) + 1 = 6 / (1.5/2.5)."
