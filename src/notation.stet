@@ -1,5 +1,6 @@
 // Reads a line of algebra, as a pupil would type it on a phone.
 import scan { Scanner }
+import unicode
 import ./fraction { Fraction }
 import ./ratio { Ratio }
 
@@ -110,18 +111,19 @@ pub type Unreadable =
 // Respells what phones' keyboards produce in the few ASCII characters that `parse` reads.
 pub fn respell(text: Str) -> Text {
   var plain = ""
-  for char in text.chars { plain.push_char(plain_char(char)) }
+  for char in text.chars {
+    if not unicode.is_default_ignorable(char) { plain.push_char(plain_char(char)) }
+  }
 
-  respell_divisions(plain.words().list().join(" "))
+  respell_divisions(unicode.words(plain).join(" "))
 }
 
 fn plain_char(char: Char) -> Char {
   match char {
     '×' | '·' => '*'
-    '−' | '–' | '—' => '-'
+    '−' | '\u{2010}'..='\u{2015}' => '-'  // the minus sign, hyphens and dashes
     '[' | '{' => '('
     ']' | '}' => ')'
-    '\u{a0}' => ' '
     else => char.lower_ascii()
   }
 }
