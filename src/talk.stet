@@ -72,8 +72,8 @@ const apology: Message =
 fn answer(incoming: Incoming) -> Message {
   claim before State.answer(_, phone, text) { phone == incoming.phone and text == incoming.text }
 
-  // Any reply but the apology is the result of a change that's on disk.
-  claim result == apology
+  // A reply is the result of a change that's on disk, or the apology for one that failed.
+  claim (result == apology and saved_state.Database.change failed _)
     or any saved_state.Database<State>.change<Message>(_, _) returned saved { saved == result }
 
   database.change(
