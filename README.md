@@ -42,19 +42,21 @@ The first text from a number enrolls it. After that, a text is one of these:
 The ten slips that the tutor knows are listed, with examples, at the top of src/slips.stet.
 
 ## What's proved
-These start from a line's expressions, once its characters have been read.
+These start from a line's expressions, once its characters have been read. A pupil's first text isn't marked, and one that can't be saved gets only an apology.
 
 - **Marking.** A reply begins "Good." or "Correct!" exactly when the line has one solution, and it's that of the exercise that the pupil is on. A line is refused before marking exactly when it multiplies x by x, or divides by x or 0. A good step becomes the last good line, and that never has another solution than its exercise.
 - **Exact numbers.** Turning a decimal's digits into a fraction, multiplying out, collecting terms and solving are exact at any size.
-- **Slips.** A reply names a slip only if making it on the pupil's last good line gives both sides of the line that they sent, once their terms are collected. If it names a term, that's the one that the slip was made on. src/meanings.stet defines each slip apart from the code that looks for it. A wrong line gets a slip's name whenever one that the search makes gives it. That the search makes each slip in every place is only tested.
+- **Slips.** A reply names a slip only if making it on the pupil's last good line gives both sides of the line that they sent, once their terms are collected. If it names a term, that's the one that the slip was made on. src/meanings.stet defines each slip apart from the code that looks for it. No term is said to have crossed the `=` if its kind is on each side just as before. A wrong line gets a slip's name whenever one that the search makes explains it.
 - **Practice.** A slip in the problem starts the practice, and only solving or skipping it ends it. Nothing in between changes the problem or its last good line. The reply that ends it gives that question's number and that line, or the problem itself if the line can't be quoted in 40 characters.
 - **One message.** Every reply has at most 160 characters, each of which takes one place in a text message.
 - **Keeping pupils apart.** A text changes only the row of the number at the start of its line. Its reply depends on no other row, and goes to that number. No text is answered before a token has been accepted.
-- **Saving.** Every reply but the apology for a failed save comes after the store has confirmed its change. No change removes a pupil or sends them back to an earlier question. The proofs about rows and saving take the store's word for what it does.
+- **Answering in turn.** On a connection, each text's reply is sent before the next text is read.
+- **Saving.** Every reply comes after the store has confirmed its change, or is the apology for a change that failed. No change removes a pupil or sends them back to an earlier question. The proofs about rows and saving take the store's word for what it does.
 
 ## What's only tested
 - Reading the pupil's characters. Short lines are compared with a second reader, and long drawn ones with Python's fractions.
-- The words for each slip, and how a term is written in a reply.
+- That the search finds each slip, within the limits in NOTES.md, and which factors it tries. The definitions of the two slips in multiplying part of a line allow any factor.
+- The words for each slip, how a term is written in a reply, and that a practice exercise is about its slip.
 - Telling a finished answer from a good step, and that each exercise has one solution.
 - That the right token signs in and no other does, and that confirmed work survives a crash or a power failure.
-- That a text gets a reply at all, since the proofs are about calls that return. It's checked at run time that a saved line can still be read. If one couldn't, the text would get no reply and change nothing.
+- That a text gets a reply at all, since the proofs are about calls that return. It's checked at run time that a saved line can still be read. If one couldn't, the text would change nothing, and the gateway's connection would be reset with no reply to that text or those behind it.
