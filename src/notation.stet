@@ -157,9 +157,9 @@ fn eat_fraction(edit input: Scanner) -> Text? {
 }
 
 fn eat_numeral(edit input: Scanner) -> Bool {
-  _ = input.eat("-")
-  var ahead = copy input
-  numeral = ahead.eat_while(digits_and_point).trim_suffix(".")  // That may be a full stop.
+  if input.eat("-") or input.eat("+") { input.skip_while(" ") }
+  rest = input.rest.trim_suffix(".")  // A line's full stop isn't part of its last number.
+  numeral = rest[..rest.skip(0, digits_and_point)]
   not numeral.is_empty() and input.eat(numeral)
 }
 

@@ -41,6 +41,7 @@ test "a line that looks just like a readable one is read" {
 test "a fraction after ÷, or after a / with a space beside it, is one divisor" {
   expect reading("x = 6{each("÷", " ÷ ", " / ", " /", "/ ")}1/2") == "x = (6 / (1 / 2))"
   expect respell("x ÷ -2/3 + 1 = 6 ÷ 1.5/2.5.") == "x / (-2/3) + 1 = 6 / (1.5/2.5)."
+  expect reading("6 ÷ - 1/2. = x ÷ +1/2") == "(6 / (-1 / 2)) = (x / (1 / 2))"
 }
 
 test "other divisions go from left to right" {
