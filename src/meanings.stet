@@ -25,7 +25,7 @@ pub spec fn explains(diagnosis: Diagnosis, before: Line, sent: Equation) -> Bool
 }
 
 // Neither side has gained or lost any of that kind of term, so the pupil can see that none crossed.
-pub spec fn stays_put(term: Linear, before: Equation, sent: Equation) -> Bool {
+spec fn stays_put(term: Linear, before: Equation, sent: Equation) -> Bool {
   has_as_much(term, before.left, sent.left) and has_as_much(term, before.right, sent.right)
 }
 
