@@ -121,6 +121,41 @@ test "a bracket of numbers isn't named by its total" {
     == "Check that line: a minus outside a bracket changes every sign inside."
 }
 
+fn at_question(question: Int) -> Pupil {
+  var learner = Pupil()
+  for _ in 1..question { _ = say(edit learner, "SKIP") }
+  learner
+}
+
+// Returns the reply to the last of the lines, which a new pupil sends on that question.
+fn last_reply(question: Int, lines: [Str]) -> Text {
+  var learner = at_question(question)
+  for line in lines[..lines.size - 1] { expect say(edit learner, line).starts_with("Good.") }
+  say(edit learner, lines[lines.size - 1])
+}
+
+test "a pupil who multiplies only one side is set a step of multiplying" {
+  var learner = at_question(5)
+  expect say(edit learner, "x/5 = 4") == "Good. Go on from: x/5 = 4"
+  expect say(edit learner, "x = 4")
+    == "Check the x/5: only one side was changed. Do the same to both sides. Practice first: x/3 = 4"
+  expect say(edit learner, "x = 12") == "Correct! Back to Q5. Go on from: x/5 = 4"
+  expect last_reply(15, ["4x - 1 = 28"]).ends_with("Practice first: x/3 = 4")
+}
+
+test "a pupil who divides only one side is set a step of dividing" {
+  expect last_reply(1, ["5x = 35", "x = 35"]).ends_with("Practice first: 3x = 12")
+  expect last_reply(11, ["-3x = 9", "x = 9"]).ends_with("Practice first: 3x = 12")
+  expect last_reply(9, ["x + 2 = 16"]).ends_with("Practice first: 3x = 12")
+}
+
+test "if adding or subtracting on one side gives the line, that's what is practiced" {
+  expect last_reply(1, ["5x = 41"]).ends_with("Practice first: x - 1 = 4")
+  expect last_reply(1, ["x + x = 14", "x = 14"]).ends_with("Practice first: x - 1 = 4")
+  expect last_reply(1, ["2x = x + 7", "x = x + 7"])
+    == "Check the 2x: only one side was changed. Do the same to both sides. Practice first: x - 1 = 4"
+}
+
 test "every reply fits in one message" (event: Event, learner: Pupil) {
   expect reply(event, learner).size <= 160
 }
