@@ -156,6 +156,67 @@ test "if adding or subtracting on one side gives the line, that's what is practi
     == "Check the 2x: only one side was changed. Do the same to both sides. Practice first: x - 1 = 4"
 }
 
+type Factor = Int where 2 <= it <= 9
+type Number = Int where -20 <= it <= 20 and it != 0
+
+// Changes one side of a good line in Q1, with each line written either way round. The practice has
+// to be one step of the given operation, in small whole numbers, and doing that has to end it.
+fn expect_practice(operation: Char, side: Str, changed: Str, other: Str, earlier: u8) {
+  for good in ["{side} = {other}", "{other} = {side}"] {
+    for wrong in ["{changed} = {other}", "{other} = {changed}"] {
+      var learner = Pupil()
+      for _ in 0..earlier % 8 {
+        for text in ["5x = 47", "SKIP"] { _ = say(edit learner, text) }
+      }
+
+      expect say(edit learner, good).starts_with("Good.")
+      (remark, set) = say(edit learner, wrong).cut_text(" Practice first: ")
+      expect (good, wrong, remark.contains("only one side")) == (good, wrong, true)
+
+      exercise = set else panic("a slip starts practice")
+      numbers = exercise.split_in(ascii_set("x/-= ")).filter_map(word => word.to_int())
+      [a, b] = numbers else panic("one step has two numbers")
+      (form, answer) = match operation {
+        '*' => ("x/{a} = {b}", b * a)
+        '/' => ("{a}x = {b}", b / a)
+        else => ("x - {a} = {b}", b + a)
+      }
+
+      expect (good, wrong, exercise) == (good, wrong, form[..])
+      expect (a >= 2 or operation == '+') and max(a, b) <= 20
+      expect say(edit learner, "x = {answer}").starts_with("Correct! Back to Q1.")
+    }
+  }
+}
+
+test "whatever is done to only one side, the practice is one step of that operation" (
+  a: Factor,
+  b: Number,
+  c: Number,
+  top: Number,
+  bottom: Factor,
+  earlier: u8,
+) {
+  for sign in ["", "-"] {
+    expect_practice('*', "{sign}x/{a}", "x", "{sign}7/{a}", earlier)
+    expect_practice('/', "{sign}{a}x", "x", "{sign}{7 * a}", earlier)
+  }
+
+  // Taking away the last x is the same as dividing by the number of them.
+  expect_practice('+', "x + {a}x", "x", "{7 + 7 * a}", earlier)
+  expect_practice('+', "{a + 1}x", "x", "{a}x + 7", earlier)
+
+  // A side that comes to 0 can be multiplied alone, and the line is still good.
+  if 7 * c + b == 0 { return }
+  (side, other) = ("{c}x + {b}", "{7 * c + b}")
+  expect_practice('+', side, "{c}x", other, earlier)
+  expect_practice('/', side, "-({side})", other, earlier)
+  if top != bottom {
+    operation = if top.abs() > bottom { '*' } else { '/' }
+    expect_practice(operation, side, "({top}/{bottom})({side})", other, earlier)
+  }
+}
+
 test "every reply fits in one message" (event: Event, learner: Pupil) {
   expect reply(event, learner).size <= 160
 }
