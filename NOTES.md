@@ -17,6 +17,7 @@
 4. After a practice exercise, I'm back on my problem at the line where I left it.
 5. Every reply fits in one text message.
 6. Work that I've had a reply to is never lost, and nobody else's texts change it.
+7. My practice makes me do the very operation that I got wrong.
 
 ## Other rules
 - A line isn't linear if it anywhere multiplies x by x or divides by x, even if that would cancel, as in `0x*x + x = 7` or `x/(x - x + 1) = 7`. A pupil whose saved last good line is like that can still go on from it.
@@ -26,6 +27,7 @@
 - No slip is named for subtracting the whole of a side from just one side, as in `5x = 0` from `5x = 35`, or for a wrong operation on the unwritten 1 in `x` or `-x`.
 - A slip in removing brackets is looked for in one bracket of each term, and not in a bracket inside that.
 - In the last step, x counts as divided by a number only in a term such as `x/3` or `0.5x`. In `2.5x` or `2x/3` it counts as multiplied.
+- If only one side was multiplied, by more than 1 ignoring the sign, the practice is `x/a = b`. For any other factor it's `ax = b`. Both a and b are small whole numbers, a is at least 2, and the answer is whole. If adding or subtracting a term on one side gives the line too, as in `x = 14` from `x + x = 14`, it's `x - a = b`.
 - A slip during practice is named, but starts no second detour.
 - A line that's good for the problem, but is sent during practice, is called good and has to be sent again afterward. If a slip in the practice exercise gives that line too, the slip is named instead.
 - A reply names a term as it is once collected, so `0.5x` is `x/2`. It names no bracket that holds only numbers.

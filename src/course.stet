@@ -1,6 +1,6 @@
 // The problems. Each depends only on its number, so Q7 is the same for everyone, as in a textbook.
 import random
-import ./slips { Slip }
+import ./slips { Scaling, Slip }
 import ./sms
 
 // An equation that we set, which leaves room in a message for a remark.
@@ -43,7 +43,7 @@ pub fn problem(number: QuestionNumber) -> Exercise {
 
 // A small exercise in which the slip can be made again. `earlier` is how many the pupil has had,
 // which varies the numbers.
-pub fn practice(slip: Slip, earlier: Size) -> Exercise {
+pub fn practice(slip: Slip, scaling: Scaling?, earlier: Size) -> Exercise {
   claim never panics
 
   var rng = random.new(earlier)
@@ -53,7 +53,11 @@ pub fn practice(slip: Slip, earlier: Size) -> Exercise {
   match slip {
     :minus_lost => "-{a}x = {a * x}"
     :sign_kept => "x + {b} = {x + b}"
-    :one_side_only => "x - {b} = {x}"
+    :one_side_only => match scaling {
+      some(:multiplied) => "x/{a} = {x}"
+      some(:divided) => "{a}x = {a * x}"
+      none => "x - {b} = {x}"
+    }
     :unlike_terms => "2x + {b} = {2 * x + b}"
     :minus_bracket => "-(x - {x + b}) = {b}"
     :half_expanded => "2(x + {b}) = {2 * (x + b)}"

@@ -13,14 +13,17 @@ test "every problem has one solution, and takes some work" (number: QuestionNumb
 test "every practice exercise is short, and its slip can be made and recognized in it" (
   earlier: Size,
 ) {
-  for slip in Slip.all {
-    exercise = practice(slip, earlier)
+  scalings = Scaling.all.map(scaling => (Slip.one_side_only, some(scaling)))
+  for (slip, scaling) in scalings + Slip.all.map(slip => (slip, none)) {
+    exercise = practice(slip, scaling, earlier)
     expect needs_solving(exercise) and exercise.size <= 13
 
     start = working.read_line(exercise)
     expect slips.apply(slip, start, start.equation).any(outcome => {
       sent = Equation { left: outcome.left, right: outcome.right }
-      not sent.has_same_solution(start.equation) and slips.diagnose(start, sent)?.slip == slip
+      not sent.has_same_solution(start.equation)
+        and slips.diagnose(start, sent) is some(found)
+        and (found.slip, found.scaling) == (slip, scaling)
     })
   }
 }

@@ -110,6 +110,13 @@ pub fn Fraction.is_unit_fraction(self) -> Bool {
   @denominator.div_rem_floor(@numerator) is some(division) and division.remainder.is_zero()
 }
 
+// Whether it's more than 1 or less than -1.
+pub fn Fraction.is_larger_than_unit(self) -> Bool {
+  claim result == (@exact().top > @exact().bottom or @exact().top < -@exact().bottom)
+
+  @numerator.abs().compare(@denominator) > 0
+}
+
 // It's shown in lowest terms, as in "-5/2" or "4".
 pub Fraction is Shown {
   fn text(self) -> Text {

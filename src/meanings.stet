@@ -4,12 +4,13 @@ import ./form { Form, whole, xs }
 import ./fraction { Fraction }
 import ./linear { Equation, Linear }
 import ./ratio { Ratio }
-import ./slips { Diagnosis, Outcome, Slip }
+import ./slips { Diagnosis, Outcome, Scaling, Slip }
 import ./terms { Bracket, Side, Term }
 import ./working { Line }
 
 // Whether making that slip, on that term of the line before, gives both sides of the line that was
 // sent. That may be written either way round, unless turning it round undoes the slip's crossing.
+// If only one side was changed, the operation that's to be practiced gives that line too.
 pub spec fn explains(diagnosis: Diagnosis, before: Line, sent: Equation) -> Bool {
   opaque
   if diagnosis.slip is :sign_kept and stays_put(diagnosis.term, before.equation, sent) {
@@ -17,11 +18,19 @@ pub spec fn explains(diagnosis: Diagnosis, before: Line, sent: Equation) -> Bool
   }
 
   (left, right) = terms.sides_of(before)
-  any outcome: Outcome {
+  has_term = any outcome: Outcome {
     outcome.term == diagnosis.term
       and is_made_on_either(diagnosis.slip, left, right, outcome)
       and has_sides_of(outcome, sent)
   }
+
+  has_operation = any outcome: Outcome {
+    outcome.scaling == diagnosis.scaling
+      and is_made_on_either(diagnosis.slip, left, right, outcome)
+      and has_sides_of(outcome, sent)
+  }
+
+  has_term and has_operation
 }
 
 // Neither side has gained or lost any of that kind of term, so the pupil can see that none crossed.
@@ -40,7 +49,7 @@ spec fn has_sides_of(outcome: Outcome, sent: Equation) -> Bool {
 }
 
 pub spec fn is_made_on_either(slip: Slip, left: Side, right: Side, outcome: Outcome) -> Bool {
-  mirrored = Outcome { term: outcome.term, left: outcome.right, right: outcome.left }
+  mirrored = Outcome { ..outcome, left: outcome.right, right: outcome.left }
   is_made(slip, left, right, outcome) or is_made(slip, right, left, mirrored)
 }
 
@@ -51,7 +60,11 @@ pub spec fn is_made(slip: Slip, left: Side, right: Side, outcome: Outcome) -> Bo
   match slip {
     :minus_lost => made.loses_minus()
     :sign_kept => made.keeps_sign(left)
-    :one_side_only => made.subtracts_once(left) or made.scales_once()
+    :one_side_only => if outcome.scaling is some(scaling) {
+      made.scales_once(scaling)
+    } else {
+      made.subtracts_once(left)
+    }
     :unlike_terms => made.joins_number_to_x(left)
     :minus_bracket => any written in left.terms { made.keeps_signs_in(written) }
     :half_expanded => any written in left.terms { made.half_expands(written) }
@@ -146,10 +159,11 @@ pub spec fn Step.half_expands(self, written: Term) -> Bool {
 
 // ## Slips in multiplying and dividing
 
-pub spec fn Step.scales_once(self) -> Bool {
-  @left.has_x()
-    and @term == @left.x_terms()
-    and any factor: Fraction { @becomes(@left.times(factor.exact()), @right) }
+pub spec fn Step.scales_once(self, scaling: Scaling) -> Bool {
+  @left.has_x() and @term == @left.x_terms() and any factor: Fraction {
+    @becomes(@left.times(factor.exact()), @right)
+      and (scaling is :multiplied) == (factor.exact().top.abs() > factor.exact().bottom)
+  }
 }
 
 pub spec fn Step.misses_number(self) -> Bool {

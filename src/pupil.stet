@@ -147,7 +147,7 @@ pub fn Pupil.receive(edit self, text: Str) -> Event {
     :on_problem(:solved) | :skipped_problem =>
       @question == old @question + 1 and @problem.is_start_of(course.problem(@question))
     :on_problem(:slipped(diagnosis)) => @practice is some(detour)
-      and detour.is_start_of(course.practice(diagnosis.slip, old @detours))
+      and detour.is_start_of(course.practice(diagnosis.slip, diagnosis.scaling, old @detours))
     :on_practice(:solved) | :skipped_practice => @practice is none
     else => self == old self
   }
@@ -184,7 +184,7 @@ fn Pupil.step_in_problem(edit self, sent: Line) -> Event {
     :solved => @move_on()
     :good_step => @problem.last_good = sent.text
     :slipped(diagnosis) => {
-      @practice = Work(course.practice(diagnosis.slip, @detours))
+      @practice = Work(course.practice(diagnosis.slip, diagnosis.scaling, @detours))
       @detours += 1
     }
     :always_true | :wrong => {}

@@ -20,10 +20,14 @@ pub type Slip =
   | divided_again  // x/3 = 6 becomes x = 6/3
   | upside_down    // 3x = 15 becomes x = 3/15
 
-// What a line becomes when a slip is made on one of its terms.
-pub data Outcome { term: Linear, left: Linear, right: Linear }
+// What was done to only one side, if it wasn't adding or subtracting. A factor of more than 1,
+// ignoring its sign, multiplies. Any other divides.
+pub type Scaling = multiplied | divided
 
-pub data Diagnosis { slip: Slip, term: Linear }
+// What a line becomes when a slip is made on one of its terms.
+pub data Outcome { term: Linear, left: Linear, right: Linear, scaling: Scaling? = none }
+
+pub data Diagnosis { slip: Slip, term: Linear, scaling: Scaling? }
 
 pub spec fn gives(slip: Slip, before: Line, sent: Equation) -> Bool {
   any outcome in apply(slip, before, sent) { outcome.accounts_for(slip, before.equation, sent) }
@@ -41,7 +45,10 @@ pub fn diagnose(before: Line, sent: Equation) -> Diagnosis? {
       apply(slip, before, sent).filter(outcome => outcome.accounts_for(slip, before.equation, sent))
     same_way_round = matching.first_where(outcome => outcome.left.equals(sent.left))
     likeliest = (same_way_round else matching.first()) else continue
-    return Diagnosis { slip, term: likeliest.term }
+
+    // If adding or subtracting gives the line too, that's what the pupil practices.
+    simplest = matching.first_where(outcome => outcome.scaling is none) else likeliest
+    return Diagnosis { slip, term: likeliest.term, scaling: simplest.scaling }
   }
 
   none
@@ -79,7 +86,7 @@ pub fn apply(slip: Slip, line: Line, sent: Equation) -> List<Outcome> {
   apply_on_left(slip, left, right, sent) + on_right
 }
 
-fn Outcome.turned_round(self) -> Outcome { Outcome { term: @term, left: @right, right: @left } }
+fn Outcome.turned_round(self) -> Outcome { Outcome { ..self, left: @right, right: @left } }
 
 fn apply_on_left(slip: Slip, left: Side, right: Side, sent: Equation) -> List<Outcome> {
   claim every outcome in result { meanings.is_made(slip, left, right, outcome) }
@@ -137,6 +144,7 @@ fn move_keeping_sign(left: Side, right: Side) -> List<Outcome> {
 
 fn subtract_from_one_side(left: Side, right: Side) -> List<Outcome> {
   claim every outcome in result { step(left.total, right.total, outcome).subtracts_once(left) }
+  claim every outcome in result { outcome.scaling is none }
 
   var outcomes = List<Outcome>()
   for term in movable_terms(left).filter(term => not term.equals(left.total)) {
@@ -237,10 +245,14 @@ fn likely_factors(side: Linear, also_multiplied: Linear, sent: Equation) -> List
 }
 
 fn scale_one_side(left: Linear, right: Linear, sent: Equation) -> List<Outcome> {
-  claim every outcome in result { step(left, right, outcome).scales_once() }
+  claim every outcome in result {
+    outcome.scaling is some(scaling) and step(left, right, outcome).scales_once(scaling)
+  }
 
-  likely_factors(left, left.number_part(), sent)
-    .map(factor => Outcome { term: left.x_part(), left: left.times(factor), right })
+  likely_factors(left, left.number_part(), sent).map(factor => {
+    scaling: Scaling = if factor.is_larger_than_unit() { :multiplied } else { :divided }
+    Outcome { term: left.x_part(), left: left.times(factor), right, scaling }
+  })
 }
 
 fn scale_all_but_number(left: Linear, right: Linear, sent: Equation) -> List<Outcome> {
