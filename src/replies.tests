@@ -217,6 +217,17 @@ test "whatever is done to only one side, the practice is one step of that operat
   }
 }
 
+test "a raised dot between digits is refused, and elsewhere means times" {
+  refusal = "Use . for a decimal point, as in 2.5. For times, use *, as in 2*5."
+  var learner = at_question(15)
+  expect say(edit learner, "x = 14·25") == "{refusal} Go on from: (4x - 1)/2 = 28"
+  expect learner == at_question(15)
+  expect say(edit learner, "x = 14.25").starts_with("Correct!")
+
+  expect last_reply(1, [each("x = 7·1", "2·5x = 17·5")]) == "{refusal} Go on from: 5x + 6 = 41"
+  expect last_reply(1, [each("5·x = 35", "x = 7 · 1", "x = 3·(9 - 2)/3")]).starts_with("Good.")
+}
+
 test "every reply fits in one message" (event: Event, learner: Pupil) {
   expect reply(event, learner).size <= 160
 }
