@@ -27,6 +27,29 @@ expect read_line(each("x = 5/2", "x = -5/2", "x = -(5/2)")).is_answer()
 expect not read_line(each("1x = 5", "-x = 5", "x = 2 + 3", "x = --5", "x = x")).is_answer()
 expect not read_line(each("x = 10/4", "x = 5/1", "x = 2 2/4", "x = 5/-2", "x = 0.1/3")).is_answer()
 
+// Returns the line with its terms collected, or why it's refused.
+fn collected(typed: Str) -> Text {
+  line = read_line(typed) catch reason { return reason.name }
+  "{line.equation.left} = {line.equation.right}"
+}
+
+test "a raised dot is refused where it could be a decimal point, and is otherwise just a *" {
+  unseen = each("", "\u{200b}")
+  for before in ["2", "2.5", "2.", "2 ", "x", "(2)", "2 1/2", "6 ÷ 1/2"] {
+    for after in ["0", "5", "5x", ".5", " 5", "x", "(5)", "-5", "1/2"] {
+      typed = "{before}{unseen}·{unseen}{after} = x"
+      could_be_point = before[before.size - 1].is_digit() and after[0].is_digit()
+      expected = if could_be_point {
+        "dot_between_digits"
+      } else {
+        collected(typed.replace("·", "*"))
+      }
+
+      expect (typed, collected(typed)) == (typed, expected)
+    }
+  }
+}
+
 // This is how a reply writes the term that it names.
 test "a collected term is shown as something that reads back the same" (
   x_top: i8,

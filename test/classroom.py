@@ -158,6 +158,21 @@ def draw_line(rng, answer):
             return line, error == 0 and left.a != right.a
 
 
+# Each is a shape that has two meanings, the start of its refusal, and how the drawn one is spelled.
+AMBIGUOUS = [(r"(?<=\d)·(?=\d)", "Use . for a decimal point", "*")]
+
+
+def say_plainly(pupil, line):
+    """Sends a line. If it has two meanings it must be refused, and is sent again with just one."""
+    place = pupil.say("repeat")
+    for shape, refusal, plain in AMBIGUOUS:
+        if re.search(shape, line):
+            reply = pupil.say(line)
+            assert reply.startswith(refusal) and pupil.say("repeat") == place, (line, reply)
+            line = re.sub(shape, plain, line)
+    return pupil.say(line)
+
+
 def work_through_course(number):
     rng, pupil = random.Random(number), Pupil(number)
     reply = pupil.say("hi")
@@ -165,7 +180,10 @@ def work_through_course(number):
         answer = solution(reply.split(f"Q{question}: ")[1])
         for _ in range(12):
             line, is_good = draw_line(rng, answer)
-            reply = pupil.say(line)
+            raised = re.sub(r"(?<=\d)\.(?=\d)", "·", line, count=1)
+            if raised != line:
+                assert pupil.say(raised).startswith("Use . for a decimal point"), raised
+            reply = say_plainly(pupil, line)
             if "Practice first: " in reply:  # A wrong line may happen to be a known slip.
                 assert not is_good and pupil.say("skip").startswith("Skipped. Back"), (line, reply)
                 continue
@@ -178,7 +196,8 @@ def work_through_course(number):
 def check_variety():
     mixed_number, half_of_x, factor_after_bracket = r"\d \d+/\d", r"\d/\d+x", r"\)\d"
     phone_symbols = map(re.escape, "−–—×·÷[{X\u00a0")
-    for form in [mixed_number, half_of_x, factor_after_bracket, DIVISOR + r"/\d", *phone_symbols]:
+    forms = [mixed_number, half_of_x, factor_after_bracket, DIVISOR + r"/\d", r"\d\.\d"]
+    for form in [*forms, *phone_symbols, *(shape for shape, _, _ in AMBIGUOUS)]:
         assert sum(bool(re.search(form, line)) for line in DRAWN) >= 10, form
 
 
