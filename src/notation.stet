@@ -103,24 +103,28 @@ pub type Unreadable =
   | many_equals
   | other_letter
   | number_after_x
+  | dot_between_digits
   | unpaired_bracket
   | garbled
   | not_linear
   | divides_by_zero
 
 // Respells what phones' keyboards produce in the few ASCII characters that `parse` reads.
-pub fn respell(text: Str) -> Text {
+pub fn respell(text: Str) -> Text { respell_divisions(tidy(text).replace("·", "*")) }
+
+// Respells all but · and ÷, whose meanings depend on what's beside them.
+fn tidy(text: Str) -> Text {
   var plain = ""
   for char in text.chars {
     if not unicode.is_default_ignorable(char) { plain.push_char(plain_char(char)) }
   }
 
-  respell_divisions(unicode.words(plain).join(" "))
+  unicode.words(plain).join(" ")
 }
 
 fn plain_char(char: Char) -> Char {
   match char {
-    '×' | '·' => '*'
+    '×' => '*'
     '−' | '\u{2010}'..='\u{2015}' => '-'  // the minus sign, hyphens and dashes
     '[' | '{' => '('
     ']' | '}' => ')'
@@ -161,6 +165,19 @@ fn eat_numeral(edit input: Scanner) -> Bool {
   rest = input.rest.trim_suffix(".")  // A line's full stop isn't part of its last number.
   numeral = rest[..rest.skip(0, digits_and_point)]
   not numeral.is_empty() and input.eat(numeral)
+}
+
+// Says why, if what was typed has two likely meanings. `parse` would guess at one.
+pub fn ambiguity(typed: Str) -> Unreadable? {
+  line = tidy(typed)
+  for at, byte in line.bytes {
+    after = line.bytes[at + 1..]
+    if byte.is_digit() and after.strip_prefix("·")?.first() is some('0'..='9') {
+      return :dot_between_digits
+    }
+  }
+
+  none
 }
 
 // Returns the two sides of a respelled line.

@@ -105,13 +105,14 @@ table broken_rule(slip: Slip) -> Str {
 }
 
 table how_to_rewrite(reason: Unreadable) -> Str {
-  :too_long         => "That's too long for me. Send one short line."
-  :no_equals        => "Send an equation with an = sign, like 2x = 6 or x = 3."
-  :many_equals      => "Send one step at a time, with just one = sign."
-  :other_letter     => "Send only the equation, with x as its only letter."
-  :number_after_x   => "Put the number before x, as in 3x. For times, use *, as in 3*4."
-  :unpaired_bracket => "Each ( needs a ) on the same side of the = sign."
-  :garbled          => "I can't read that. Use numbers, x and + - * / ( ), as in 2(x - 1) = 6."
-  :not_linear       => "Keep it linear: don't multiply x by x, or divide by x. For times, use *."
-  :divides_by_zero  => "You can't divide by 0."
+  :too_long           => "That's too long for me. Send one short line."
+  :no_equals          => "Send an equation with an = sign, like 2x = 6 or x = 3."
+  :many_equals        => "Send one step at a time, with just one = sign."
+  :other_letter       => "Send only the equation, with x as its only letter."
+  :number_after_x     => "Put the number before x, as in 3x. For times, use *, as in 3*4."
+  :dot_between_digits => "Use . for a decimal point, as in 2.5. For times, use *, as in 2*5."
+  :unpaired_bracket   => "Each ( needs a ) on the same side of the = sign."
+  :garbled            => "I can't read that. Use numbers, x and + - * / ( ), as in 2(x - 1) = 6."
+  :not_linear         => "Keep it linear: don't multiply x by x, or divide by x. For times, use *."
+  :divides_by_zero    => "You can't divide by 0."
 }

@@ -25,10 +25,11 @@ pub proof fn solutions_are_kept(line: Line, x: Ratio) {
   )
 }
 
-// Fails with the reason if what was typed isn't a linear equation.
+// Fails with the reason if what was typed isn't a linear equation, or has two meanings.
 pub fn read_line(typed: Str) -> Line {
   claim if notation.parse(notation.respell(typed)) returns sides {
-    succeeds == (sides.0.is_plainly_linear() and sides.1.is_plainly_linear())
+    is_linear = sides.0.is_plainly_linear() and sides.1.is_plainly_linear()
+    succeeds == (is_linear and notation.ambiguity(typed) is none)
   }
 
   // Its text is all that has to be kept.
@@ -36,7 +37,12 @@ pub fn read_line(typed: Str) -> Line {
     result.text == notation.respell(typed) and identical(read_kept_line(result.text), result)
   }
 
-  line = read_kept_line(notation.respell(typed))
+  text = notation.respell(typed)
+  (left, right) = notation.parse(text)
+
+  // This comes before any arithmetic, or 1/0·5 would be said to divide by 0.
+  if notation.ambiguity(typed) is some(reason) { fail reason }
+  line = collect_sides(text, left, right)
   if line.left.misplaces_x() or line.right.misplaces_x() { fail Unreadable.not_linear }
   line
 }
@@ -45,6 +51,10 @@ pub fn read_line(typed: Str) -> Line {
 // since an earlier version accepted lines such as 0x*x + x = 7, and one may still be saved.
 pub fn read_kept_line(text: Str) -> Line {
   (left, right) = notation.parse(text)
+  collect_sides(text, left, right)
+}
+
+fn collect_sides(take text: Text, take left: Expression, take right: Expression) -> Line {
   equation = Equation { left: linear.collect(left), right: linear.collect(right) }
   Line { text, left, right, equation }
 }

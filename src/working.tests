@@ -50,6 +50,8 @@ test "a raised dot is refused where it could be a decimal point, and is otherwis
   }
 }
 
+expect read_line(each("x = 1/0·5", "x·x = 2·5")) fails :dot_between_digits
+
 // This is how a reply writes the term that it names.
 test "a collected term is shown as something that reads back the same" (
   x_top: i8,
