@@ -228,6 +228,20 @@ test "a raised dot between digits is refused, and elsewhere means times" {
   expect last_reply(1, [each("5·x = 35", "x = 7 · 1", "x = 3·(9 - 2)/3")]).starts_with("Good.")
 }
 
+test "an x that may mean times is refused, and any other is the unknown" {
+  refusal = "Put the number before x, as in 3x. For times, use *, as in 3*4."
+  expect last_reply(11, ["-x = 3", "x = 3 x -1"]) == "{refusal} Go on from: -x = 3"
+  for line in ["x = 35 x (1/5)", "(1/5) x (35) = x"] {
+    var learner = Pupil()
+    expect say(edit learner, line) == "{refusal} Go on from: 5x + 6 = 41"
+    expect learner == Pupil()
+  }
+
+  for line in ["5x(2) = 35(2)", "5x (2) = 70", "5 x - 1 = 34", "5x -1 = 34"] {
+    expect last_reply(1, [line]) == "Good. Go on from: {line}"
+  }
+}
+
 test "every reply fits in one message" (event: Event, learner: Pupil) {
   expect reply(event, learner).size <= 160
 }
