@@ -1,3 +1,4 @@
+import ./replies
 import ./slips { Diagnosis }
 
 // What a pupil might do next.
@@ -46,6 +47,16 @@ test "whatever a pupil sends, they can still finish the problem from their last 
   }
 
   expect learner.receive(text_for(:answer, learner.problem)) is :on_problem(:solved)
+}
+
+test "a pupil can go on from a saved line whose x might have meant times" {
+  last_good = each("5 x (2) = 70", "(5) x (2) = 70", "10 x -0 = 70")
+  var learner = Pupil { question: 1, problem: Work { exercise: "5x + 6 = 41", last_good } }
+  expect replies.reply(:asked_to_repeat, learner) == "Q1: 5x + 6 = 41. Go on from: {last_good}"
+  expect learner.receive(last_good) is :unreadable(:number_after_x)
+  expect learner.receive("x = 60") is :on_problem(:slipped(Diagnosis { slip: :not_divided, .. }))
+  expect learner.receive("skip") is :skipped_practice
+  expect learner.receive("10x = 70") is :on_problem(:good_step)
 }
 
 test "a pupil can go on from a saved line that's no longer called linear" {

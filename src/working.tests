@@ -52,6 +52,22 @@ test "a raised dot is refused where it could be a decimal point, and is otherwis
 
 expect read_line(each("x = 1/0·5", "x·x = 2·5")) fails :dot_between_digits
 
+test "a spaced x is refused just where it could mean times, however the phone spells it" {
+  (x, space) = (each("x", "X"), each(" ", "\u{a0}\u{200b} "))
+  (ends_value, ends_other) = (["3", "(3)", "[3]", "2 1/2", "6 ÷ 1/2"], ["", "3.", "3 +", "3*", "x"])
+  (begins_value, begins_other) = (["(2)", "[2]", "-1", "−(1)", "-x"], ["", "- 1", "+1", "/2", "x"])
+  for before in ends_value.list() + ends_other.list() {
+    for after in begins_value.list() + begins_other.list() {
+      for (gap, next_gap) in [(space, space), (space, ""), ("", space)] {
+        typed = "1 = {before}{gap}{x}{next_gap}{after}"
+        could_be_times = gap == next_gap and ends_value.has(before) and begins_value.has(after)
+        expected = if could_be_times { "number_after_x" } else { collected("1 = {before}x{after}") }
+        expect (typed, collected(typed)) == (typed, expected)
+      }
+    }
+  }
+}
+
 // This is how a reply writes the term that it names.
 test "a collected term is shown as something that reads back the same" (
   x_top: i8,

@@ -159,7 +159,10 @@ def draw_line(rng, answer):
 
 
 # Each is a shape that has two meanings, the start of its refusal, and how the drawn one is spelled.
-AMBIGUOUS = [(r"(?<=\d)·(?=\d)", "Use . for a decimal point", "*")]
+AMBIGUOUS = [
+    (r"(?<=\d)·(?=\d)", "Use . for a decimal point", "*"),
+    (rf"(?<=[\d)\]}}])\s+[xX](?=\s+([(\[{{]|[{MINUS}]\S))", "Put the number before x", "x"),
+]
 
 
 def say_plainly(pupil, line):
