@@ -4,7 +4,6 @@
 - **Who connects?** The spec names TCP and text messages, but no gateway. We assume an SMS gateway that relays many pupils' texts, each on a line with its phone number.
 - **When does a slip "reproduce" a line?** We apply it to the pupil's last good line, and compare each side once its terms are collected, either way round. Having the same solution isn't enough. So from `3x + 5 = 20`, both `3x = 20 + 5` and `25 = 3x` are a sign slip, but `x = 25/3` is only called wrong.
 - **Does every wrong step lead to practice?** We assume not. If no known slip explains it, there's nothing to set an exercise about, so the pupil just tries again.
-- **Should x ever mean "times"?** We refuse `3 x 4`, but before a bracket or a minus, x is the unknown. So `x = 3 x (9 - 2)` is marked as `x = 21x`. Refusing that shape would also refuse a good `5x(2) = 35(2)`.
 - **Are these the right slips?** The spec lists none, so a teacher should read the ten at the top of src/slips.stet. These lines are only called wrong, and could be added: `3x = 15` from `3x = -15`, `5x = 7` from `5x = 35`, `x = 41/5 - 6` from `5x = 41 - 6`, and `5x = 6 - 41` from `5x + 6 = 41`.
 - **Should a slip also be looked for on the exercise?** We look only on the last good line, even if that was too long to quote and the reply showed the exercise in its place. A pupil who then slips on the exercise is only called wrong.
 - **May a reply name a term that the pupil never wrote?** We name it as it is once collected, so `4x - 1 = 28` from `(4x - 1)/2 = 28` gets "Check the 2x". It could get "Check that line".
@@ -17,6 +16,7 @@
 5. Every reply fits in one text message.
 6. Work that I've had a reply to is never lost, and nobody else's texts change it.
 7. My practice makes me do the very operation that I got wrong.
+8. Whatever line was saved for me, I can go on from it.
 
 ## Other rules
 - A line isn't linear if it anywhere multiplies x by x or divides by x, even if that would cancel, as in `0x*x + x = 7` or `x/(x - x + 1) = 7`. A pupil whose saved last good line is like that can still go on from it.
@@ -33,6 +33,7 @@
 - A line or a term that's too long to quote is left out of the reply, and never cut short.
 - `1/2x` is half of x. `3x4` is refused, since x may have been meant as "times". So are powers, and a second `=`.
 - A `·` directly between two digits is refused, since it may be a decimal point. The reply says to use `.` for that and `*` for times. Anywhere else it means times.
+- A line that's refused changes nothing and starts no practice. If it has a fault in its form too, such as no `=`, the reply is about that fault and not about its `·` or its spaced x.
 - Any kind of space is a space, a hyphen or a dash is a minus, and invisible characters are ignored. A character such as `½` is refused.
 - `6 ÷ 1/2` and `6 / 1/2` divide 6 by a half, and are written back as `6 / (1/2)`. Those brackets count toward a line's 1,000 characters. Other divisions go from left to right, as in `6/1/2` and `6 ÷ 1 ÷ 2`.
 - `x = 5/2`, `x = 2.5` and `x = 2 1/2` each finish a problem. `x = 10/4` is only a good step.

@@ -37,6 +37,8 @@ Lines are UTF-8, and end in LF or CR LF. There's no TLS, so keep the server on a
 The first text from a number enrolls it. After that, a text is one of these:
 
 - An equation in x, of up to 1,000 characters. It can use `+ - * / × ÷`, brackets, decimals and mixed numbers such as `2 1/2`. A problem is solved when x stands alone opposite a number in its simplest form.
+  - A `·` means times, but is refused directly between two digits, where it may be a decimal point.
+  - An x that may mean times is refused in two places. One is before a digit, as in `3 x 4`. The other is when it has a space on each side, comes after a digit or `)`, and comes before `(` or a minus with no space after it, as in `35 x (1/5)` and `3 x -1`. Every other x is read as the unknown, even in `3x(4)` or `3 x - 1`.
 - `REPEAT` to see where they are, `SKIP` to leave the practice or the problem, or `HELP`.
 
 The ten slips that the tutor knows are listed, with examples, at the top of src/slips.stet.
@@ -44,7 +46,7 @@ The ten slips that the tutor knows are listed, with examples, at the top of src/
 ## What's proved
 These start from a line's expressions, once its characters have been read. A pupil's first text isn't marked, and one that can't be saved gets only an apology.
 
-- **Marking.** A reply begins "Good." or "Correct!" exactly when the line has one solution, and it's that of the exercise that the pupil is on. A line is refused before marking exactly when it multiplies x by x, or divides by x or 0. A good step becomes the last good line, and that never has another solution than its exercise.
+- **Marking.** A reply begins "Good." or "Correct!" exactly when the line has one solution, and it's that of the exercise that the pupil is on. A line is refused before marking exactly when it multiplies x by x, divides by x or 0, or was found to have a `·` or an x with two meanings. A good step becomes the last good line, and that never has another solution than its exercise.
 - **Exact numbers.** Turning a decimal's digits into a fraction, multiplying out, collecting terms and solving are exact at any size.
 - **Slips.** A reply names a slip only if making it on the pupil's last good line gives both sides of the line that they sent, once their terms are collected. If it names a term, that's the one that the slip was made on. src/meanings.stet defines each slip apart from the code that looks for it. No term is said to have crossed the `=` if its kind is on each side just as before. A wrong line gets a slip's name whenever one that the search makes explains it.
 - **Practice.** A slip in the problem starts the practice, and only solving or skipping it ends it. Nothing in between changes the problem or its last good line. The reply that ends it gives that question's number and that line, or the problem itself if the line can't be quoted in 40 characters.
@@ -54,7 +56,7 @@ These start from a line's expressions, once its characters have been read. A pup
 - **Saving.** Every reply comes after the store has confirmed its change, or is the apology for a change that failed. No change removes a pupil or sends them back to an earlier question. The proofs about rows and saving take the store's word for what it does.
 
 ## What's only tested
-- Reading the pupil's characters. Short lines are compared with a second reader, and long drawn ones with Python's fractions.
+- Reading the pupil's characters, and finding a `·` or an x with two meanings. Short lines are compared with a second reader, and long drawn ones with Python's fractions.
 - That the search finds each slip, within the limits in NOTES.md, and which factors it tries. The definitions of the two slips in multiplying part of a line allow any factor.
 - The words for each slip, how a term is written in a reply, and that a practice exercise is about its slip.
 - Telling a finished answer from a good step, and that each exercise has one solution.

@@ -167,17 +167,32 @@ fn eat_numeral(edit input: Scanner) -> Bool {
   not numeral.is_empty() and input.eat(numeral)
 }
 
-// Says why, if what was typed has two likely meanings. `parse` would guess at one.
+// Says why, if what was typed has two likely meanings. `parse` can't refuse these, since it also
+// reads saved lines, and earlier versions saved some such as 5 x (2) = 70.
 pub fn ambiguity(typed: Str) -> Unreadable? {
   line = tidy(typed)
-  for at, byte in line.bytes {
-    after = line.bytes[at + 1..]
-    if byte.is_digit() and after.strip_prefix("·")?.first() is some('0'..='9') {
-      return :dot_between_digits
-    }
+  if any_tail(line, begins_with_raised_point) { return :dot_between_digits }
+  if any_tail(line, begins_with_x_for_times) { return :number_after_x }
+  none
+}
+
+fn any_tail(line: [u8], matches: fn([u8]) -> Bool) -> Bool {
+  for at in 0..line.size {
+    if matches(line[at..]) { return true }
   }
 
-  none
+  false
+}
+
+// As in 14·25.
+fn begins_with_raised_point(tail: [u8]) -> Bool {
+  tail is ['0'..='9', ..] and tail[1..].strip_prefix("·") is some(['0'..='9', ..])
+}
+
+// As in 35 x (1/5) and 3 x -1, but not 5 x - 1.
+fn begins_with_x_for_times(tail: [u8]) -> Bool {
+  tail is ['0'..='9' | ')', ' ', 'x', ' ', next, after, ..]
+    and (next == '(' or (next == '-' and after != ' '))
 }
 
 // Returns the two sides of a respelled line.
