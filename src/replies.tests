@@ -242,6 +242,42 @@ test "an x that may mean times is refused, and any other is the unknown" {
   }
 }
 
+test "a term that nobody wrote isn't named" {
+  one_side = "Check that line: only one side was changed. Do the same to both sides."
+  expect last_reply(15, ["4x - 1 = 28"]) == "{one_side} Practice first: x/3 = 4"
+  expect last_reply(9, ["x + 2 = 16"]) == "{one_side} Practice first: 3x = 12"
+  expect last_reply(15, ["2x = 27.5"])
+    == "Check that line: a term crossed the = but kept its sign. It must change sign. Practice first: x + 1 = 5"
+
+  // These have a -8 and a 2 1/2, which aren't an 8 and a 21/2.
+  expect last_reply(9, ["4(x + 2) = 16 - 8"]).starts_with(one_side)
+  expect remark_on("x + 2 1/2 + 8 = 17.5", "x = 28").starts_with("Check that line: a term crossed")
+}
+
+test "a term is named if it's in the last good line or the line that was sent" {
+  expect last_reply(15, ["2x = 28 - 1/2"]).starts_with("Check the -1/2: it crossed the =")
+  expect last_reply(9, ["4x = 16 + 8"]).starts_with("Check the 8:")
+  expect last_reply(9, ["4x + 2 = 16"]).starts_with("Check the x + 2:")
+  expect last_reply(15, ["2X=28−1÷2."]).starts_with("Check the -1/2:")
+}
+
+test "the words for each slip make sense with no term" {
+  for (good, sent, words) in [
+    ("-5*x = -35", "5x = -35", "a minus sign got lost."),
+    ("5x + 2*3 = 41", "5x = 47", "a term crossed the = but kept its sign. It must change sign."),
+    ("5x + 2*3 = 41", "5x = 41", "only one side was changed. Do the same to both sides."),
+    ("5x + 2*3 = 41", "11x = 41", "a term with no x can't be joined to an x term."),
+    ("5(9 - x) = 10", "9 - 5x = 10", "the number outside a bracket acts on every term inside."),
+    ("-(9 - x) = -2", "-9 - x = -2", "a minus outside a bracket changes every sign inside."),
+    ("5x + 2*3 = 41", "x + 2*3 = 41/5", "a term was missed. Multiply or divide every term."),
+    ("5*x = 35", "x = 175", "x is multiplied by a number. Divide to undo that."),
+    ("0.5x = 3.5", "x = 1.75", "x is divided by a number. Multiply to undo that."),
+    ("5*x = 35", "x = 1/7", "the division is upside down. Divide by the number that multiplies x."),
+  ] {
+    expect remark_on(good, sent) == "Check that line: {words}"
+  }
+}
+
 test "every reply fits in one message" (event: Event, learner: Pupil) {
   expect reply(event, learner).size <= 160
 }
