@@ -1,3 +1,6 @@
+import ./linear { Linear }
+import ./working
+
 fn say(edit learner: Pupil, text: Str) -> Message {
   event = learner.receive(text)
   reply(event, learner)
@@ -275,6 +278,71 @@ test "the words for each slip make sense with no term" {
     ("5*x = 35", "x = 1/7", "the division is upside down. Divide by the number that multiplies x."),
   ] {
     expect remark_on(good, sent) == "Check that line: {words}"
+  }
+}
+
+type Shape =
+  | number
+  | x_term
+  | divided_x
+  | fraction
+  | decimal
+  | mixed
+  | product
+  | times_bracket
+  | divided_bracket
+  | turned_bracket
+
+data DrawnTerm { shape: Shape, is_subtracted: Bool, a: Factor, b: Factor }
+type DrawnTerms = List<DrawnTerm> where it.size <= 3
+
+// Returns how the term is written, and what a pupil can find in its bracket.
+fn DrawnTerm.spelling(self) -> (Text, List<Text>) {
+  (a, b) = (@a, @b)
+  match @shape {
+    :number => ("{a}", [])
+    :x_term => ("{a}x", [])
+    :divided_x => ("x/{a}", [])
+    :fraction => ("{a}/{b}", [])
+    :decimal => ("{a}.5x", [])
+    :mixed => ("{a} 1/2", [])
+    :product => ("{a}*-{b}", [])
+    :times_bracket => ("{a}(x + {b})", ["x + {b}", "x", "{b}"])
+    :divided_bracket => ("({a}x - 1)/{b}", ["{a}x - 1", "{a}x", "-1"])
+    :turned_bracket => ("({b} - x){a}", ["{b} - x", "{b}", "-x"])
+  }
+}
+
+fn terms_shown(side: Linear) -> List<Text> {
+  [side.x_part(), side.number_part()].filter(term => not term.is_zero()).map(term => "{term}")
+}
+
+// What a pupil can find is known from how the lines were built, so nothing here searches them.
+test "whatever the slip, its term is named just if the pupil can find it" (
+  first: DrawnTerm,
+  rest: DrawnTerms,
+) {
+  var side = "", findable = List<Text>()
+  for term in [first].list() + rest {
+    (text, inside) = term.spelling()
+    side.add(if term.is_subtracted { " - {text}" } else { " + {text}" })
+    findable += inside + [if term.is_subtracted { "-{text}" } else { text }]
+  }
+
+  at_seven = working.read_line("{side.replace("x", "(7)")} = 0").equation.left
+  good = working.read_line("{side} = {at_seven}")
+  findable.push("{at_seven}")
+
+  var learner = Pupil()
+  if not say(edit learner, good.text).starts_with("Good.") { return }  // Its x terms cancel.
+  for outcome in Slip.all.flat_map(slip => slips.apply(slip, good, good.equation)) {
+    sent = "{outcome.left} = {outcome.right}"
+    var marked = copy learner, told = copy learner
+    :on_problem(:slipped(found)) = marked.receive(sent) else continue
+    term = "{found.term}"
+    can_find = (findable + terms_shown(outcome.left) + terms_shown(outcome.right)).has(term)
+    expected = if can_find { "Check the {term}" } else { "Check that line" }
+    expect (good.text, sent, say(edit told, sent).cut(':').0) == (good.text, sent, expected[..])
   }
 }
 
