@@ -6,7 +6,6 @@
 - **Does every wrong step lead to practice?** We assume not. If no known slip explains it, there's nothing to set an exercise about, so the pupil just tries again.
 - **Are these the right slips?** The spec lists none, so a teacher should read the ten at the top of src/slips.stet. These lines are only called wrong, and could be added: `3x = 15` from `3x = -15`, `5x = 7` from `5x = 35`, `x = 41/5 - 6` from `5x = 41 - 6`, and `5x = 6 - 41` from `5x + 6 = 41`.
 - **Should a slip also be looked for on the exercise?** We look only on the last good line, even if that was too long to quote and the reply showed the exercise in its place. A pupil who then slips on the exercise is only called wrong.
-- **May a reply name a term that the pupil never wrote?** We name it as it is once collected, so `4x - 1 = 28` from `(4x - 1)/2 = 28` gets "Check the 2x". It could get "Check that line".
 
 ## Rules that must always hold
 1. If my line can be read, and is a linear equation with the same solution, it's accepted, whatever method I used. No other line is.
@@ -17,6 +16,7 @@
 6. Work that I've had a reply to is never lost, and nobody else's texts change it.
 7. My practice makes me do the very operation that I got wrong.
 8. Whatever line was saved for me, I can go on from it.
+9. Any term that I'm told to check is one that I can find in my last good line or my text.
 
 ## Other rules
 - A line isn't linear if it anywhere multiplies x by x or divides by x, even if that would cancel, as in `0x*x + x = 7` or `x/(x - x + 1) = 7`. A pupil whose saved last good line is like that can still go on from it.
@@ -29,7 +29,8 @@
 - If only one side was multiplied, by more than 1 ignoring the sign, the practice is `x/a = b`. For any other factor it's `ax = b`. Both a and b are small whole numbers, a is at least 2, and the answer is whole. If adding or subtracting a term on one side gives the line too, as in `x = 14` from `x + x = 14`, it's `x - a = b`.
 - A slip during practice is named, but starts no second detour.
 - A line that's good for the problem, but is sent during practice, is called good and has to be sent again afterward. If a slip in the practice exercise gives that line too, the slip is named instead.
-- A reply names a term as it is once collected, so `0.5x` is `x/2`. It names no bracket that holds only numbers.
+- A reply names a term as it is once collected, and only if it's written just so, spaces aside, in the last good line or the line just sent. It must be a whole term, in a bracket or not, or the whole inside of a bracket. A subtracted term counts with its minus. So there's no `x/2` in `0.5x`, no `8` in `16 - 8`, and no `21/2` in `2 1/2`. A bracket that holds only numbers is never named.
+- A reply that names a slip but no term begins "Check that line:", and its words make sense without the term.
 - A line or a term that's too long to quote is left out of the reply, and never cut short.
 - `1/2x` is half of x. `3x4` is refused, since x may have been meant as "times". So are powers, and a second `=`.
 - A `·` directly between two digits is refused, since it may be a decimal point. The reply says to use `.` for that and `*` for times. Anywhere else it means times.

@@ -48,8 +48,8 @@ These start from a line's expressions, once its characters have been read. A pup
 
 - **Marking.** A reply begins "Good." or "Correct!" exactly when the line has one solution, and it's that of the exercise that the pupil is on. A line is refused before marking exactly when it multiplies x by x, divides by x or 0, or was found to have a `·` or an x with two meanings. A good step becomes the last good line, and that never has another solution than its exercise.
 - **Exact numbers.** Turning a decimal's digits into a fraction, multiplying out, collecting terms and solving are exact at any size.
-- **Slips.** A reply names a slip only if making it on the pupil's last good line gives both sides of the line that they sent, once their terms are collected. If it names a term, that's the one that the slip was made on. src/meanings.stet defines each slip apart from the code that looks for it. No term is said to have crossed the `=` if its kind is on each side just as before. A wrong line gets a slip's name whenever one that the search makes explains it.
-- **Practice.** A slip in the problem starts the practice, and only solving or skipping it ends it. Nothing in between changes the problem or its last good line. The reply that ends it gives that question's number and that line, or the problem itself if the line can't be quoted in 40 characters.
+- **Slips.** A reply names a slip only if making it on the pupil's last good line gives both sides of the line that they sent, once their terms are collected. If it names a term, that's the one that the slip was made on, and it was found in their last good line or their text. src/meanings.stet defines each slip apart from the code that looks for it. No term is said to have crossed the `=` if its kind is on each side just as before. A wrong line gets a slip's name whenever one that the search makes explains it.
+- **Practice.** A slip in the problem starts the practice, and only solving or skipping it ends it. If only one side was changed, the practice is chosen for an operation that gives the pupil's line. Nothing in between changes the problem or its last good line. The reply that ends it gives that question's number and that line, or the problem itself if the line can't be quoted in 40 characters.
 - **One message.** Every reply has at most 160 characters, each of which takes one place in a text message.
 - **Keeping pupils apart.** A text changes only the row of the number at the start of its line. Its reply depends on no other row, and goes to that number. No text is answered before a token has been accepted.
 - **Answering in turn.** On a connection, each text's reply is sent before the next text is read.
@@ -58,7 +58,8 @@ These start from a line's expressions, once its characters have been read. A pup
 ## What's only tested
 - Reading the pupil's characters, and finding a `·` or an x with two meanings. Short lines are compared with a second reader, and long drawn ones with Python's fractions.
 - That the search finds each slip, within the limits in NOTES.md, and which factors it tries. The definitions of the two slips in multiplying part of a line allow any factor.
-- The words for each slip, how a term is written in a reply, and that a practice exercise is about its slip.
+- The words for each slip, how a term is written in a reply, and finding that term in a line.
+- That a practice exercise is about its slip and its operation, and that adding or subtracting comes first if it gives the line too.
 - Telling a finished answer from a good step, and that each exercise has one solution.
 - That the right token signs in and no other does, and that confirmed work survives a crash or a power failure.
 - That a text gets a reply at all, since the proofs are about calls that return. It's checked at run time that a saved line can still be read. If one couldn't, the text would change nothing, and the gateway's connection would be reset with no reply to that text or those behind it.

@@ -87,7 +87,7 @@ test "pupils who text at the same time get the replies that each would get alone
       for sending in sendings.filter(sending => sending.pupil == who) {
         event = alone.receive(texts[sending.text])
         expect relay("gateway-{who}", phones[who], texts[sending.text])
-          == replies.reply(event, alone)
+          == replies.reply(texts[sending.text], event, alone)
       }
 
       alone
@@ -96,7 +96,8 @@ test "pupils who text at the same time get the replies that each would get alone
     power_loss()
     start([])
     for who, alone in learners {
-      expect relay("after", phones[who], "REPEAT") == replies.reply(:asked_to_repeat, alone)
+      expect relay("after", phones[who], "REPEAT")
+        == replies.reply("REPEAT", :asked_to_repeat, alone)
     }
   })
 }

@@ -195,6 +195,38 @@ fn begins_with_x_for_times(tail: [u8]) -> Bool {
     and (next == '(' or (next == '-' and after != ' '))
 }
 
+// Whether a line, as typed or as saved, has a term spelled just so apart from spaces. It has to be
+// a whole term, at any depth and with its minus, or the whole inside of a bracket. `term` has no
+// brackets of its own.
+pub fn has_term(line: Str, term: Str) -> Bool {
+  (written, wanted) = (without_spaces(tidy(line).replace("÷", "/")), without_spaces(term))
+  written.contains("({wanted})") or cut_into_terms(written.trim_suffix(".")).has(wanted)
+}
+
+// A space between digits stays, since 2 1/2 isn't 21/2.
+fn without_spaces(line: Str) -> Text {
+  var joined = ""
+  for word in line.words() {
+    if joined.bytes.last() is some('0'..='9') and word[0].is_digit() { joined.push(' ') }
+    joined.add(word)
+  }
+
+  joined
+}
+
+// A term with a bracket is cut up too, so 3(x-2)/5+1 gives "3(", "x", "-2", ")/5" and "1".
+fn cut_into_terms(line: Str) -> List<Text> {
+  var marked = ""
+  for char in line.chars {
+    follows_value = marked.bytes.last() is some('0'..='9' | '.' | 'x' | ')')
+    if char == ')' or (char is '+' | '-' and follows_value) { marked.push('=') }
+    marked.push_char(char)
+    if char == '(' { marked.push('=') }
+  }
+
+  marked.split('=').map(piece => copy piece.trim_prefix("+"))
+}
+
 // Returns the two sides of a respelled line.
 pub fn parse(line: Str) -> (Expression, Expression) {
   if line.size > max_line_size { fail Unreadable.too_long }

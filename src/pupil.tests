@@ -52,7 +52,8 @@ test "whatever a pupil sends, they can still finish the problem from their last 
 test "a pupil can go on from a saved line whose x might have meant times" {
   last_good = each("5 x (2) = 70", "(5) x (2) = 70", "10 x -0 = 70")
   var learner = Pupil { question: 1, problem: Work { exercise: "5x + 6 = 41", last_good } }
-  expect replies.reply(:asked_to_repeat, learner) == "Q1: 5x + 6 = 41. Go on from: {last_good}"
+  expect replies.reply("REPEAT", :asked_to_repeat, learner)
+    == "Q1: 5x + 6 = 41. Go on from: {last_good}"
   expect learner.receive(last_good) is :unreadable(:number_after_x)
   expect learner.receive("x = 60") is :on_problem(:slipped(Diagnosis { slip: :not_divided, .. }))
   expect learner.receive("skip") is :skipped_practice

@@ -19,12 +19,19 @@ pub spec fn ends_at(text: Str, lead: Str, work: Work, room: Int) -> Bool {
   }
 }
 
-pub fn reply(event: Event, learner: Pupil) -> Message {
+// `learner` is the pupil once they've been moved on by `text`, and `event` is what came of it.
+pub fn reply(text: Str, event: Event, learner: Pupil) -> Message {
   // The first word gives the mark.
   claim result.starts_with("Good.") == (event.mark() is some(:good_step))
   claim result.starts_with("Correct!") == (event.mark() is some(:solved))
   claim result.starts_with("Check ") == (event.mark() is some(:slipped(_)))
-  claim if event.mark() is some(:slipped(diagnosis)) { result.starts_with(explain(diagnosis)) }
+  claim match event {
+    :on_problem(:slipped(diagnosis)) =>
+      result.starts_with(explain(diagnosis, learner.problem, text))
+    :on_practice(:slipped(diagnosis)) =>
+      result.starts_with(explain(diagnosis, learner.current_work(), text))
+    else => true
+  }
 
   // The end says what to work on.
   claim match event {
@@ -53,10 +60,13 @@ pub fn reply(event: Event, learner: Pupil) -> Message {
     :skipped_problem => "Skipped. {pose(learner)}"
     :skipped_practice => "Skipped. Back to Q{learner.question}. {go_on}"
     :on_problem(:solved) => "Correct! {pose(learner)}"
-    :on_problem(:slipped(diagnosis)) =>
-      "{explain(diagnosis)} Practice first: {learner.current_work().exercise}"
+    :on_problem(:slipped(diagnosis)) => {
+      remark = explain(diagnosis, learner.problem, text)
+      "{remark} Practice first: {learner.current_work().exercise}"
+    }
     :on_practice(:solved) => "Correct! Back to Q{learner.question}. {go_on}"
-    :on_practice(:slipped(diagnosis)) => "{explain(diagnosis)} {go_on}"
+    :on_practice(:slipped(diagnosis)) =>
+      "{explain(diagnosis, learner.current_work(), text)} {go_on}"
     :on_problem(:good_step) | :on_practice(:good_step) => "Good. {go_on}"
     :on_problem(:always_true) | :on_practice(:always_true) =>
       "That's true whatever x is, so it doesn't help to find x. {go_on}"
@@ -76,32 +86,40 @@ fn resume(learner: Pupil) -> Prompt {
   Prompt.of("{go_on} from: {work.last_good}") else "{go_on} solving: {work.exercise}"
 }
 
-// A term that's too long to quote is left out. So is a bracket of numbers, since its term is their
-// total, which the pupil never wrote.
-pub fn explain(diagnosis: Diagnosis) -> Remark {
-  claim result == "Check the {diagnosis.term}: {broken_rule(diagnosis.slip)}"
-    or result == "Check that line: {broken_rule(diagnosis.slip)}"
+// A term is left out if the pupil didn't write it that way, or it's too long to quote. So is a
+// bracket of numbers, whose term is their total, even if that's written somewhere else.
+pub fn explain(diagnosis: Diagnosis, work: Work, sent: Str) -> Remark {
+  spec named = "{diagnosis.term}"
+  claim result == "Check that line: {broken_rule(diagnosis.slip, false)}"
+    or (result == "Check the {named}: {broken_rule(diagnosis.slip, true)}"
+      and (notation.has_term(work.last_good, named) or notation.has_term(sent, named)))
 
-  rule = broken_rule(diagnosis.slip)
-  is_total = diagnosis.slip is :minus_bracket | :half_expanded and not diagnosis.term.has_x()
-  if not is_total and Remark.of("Check the {diagnosis.term}: {rule}") is some(remark) {
+  (slip, term) = (diagnosis.slip, "{diagnosis.term}")
+  is_total = slip is :minus_bracket | :half_expanded and not diagnosis.term.has_x()
+  if not is_total
+      and Remark.of("Check the {term}: {broken_rule(slip, true)}") is some(remark)
+      and (notation.has_term(work.last_good, term) or notation.has_term(sent, term)) {
     return remark
   }
 
-  "Check that line: {rule}"
+  "Check that line: {broken_rule(slip, false)}"
 }
 
-table broken_rule(slip: Slip) -> Str {
-  :minus_lost    => "its minus sign got lost."
-  :sign_kept     => "it crossed the = but kept its sign. It must change sign."
-  :one_side_only => "only one side was changed. Do the same to both sides."
-  :unlike_terms  => "it has no x, so it can't be joined to an x term."
-  :minus_bracket => "a minus outside a bracket changes every sign inside."
-  :half_expanded => "the number outside a bracket acts on every term inside."
-  :term_missed   => "it was missed. Multiply or divide every term."
-  :not_divided   => "x is multiplied by a number. Divide to undo that."
-  :divided_again => "x is divided by a number. Multiply to undo that."
-  :upside_down   => "the division is upside down. Divide by the number that multiplies x."
+table broken_rule(slip: Slip, is_term_named: Bool) -> Str {
+  :minus_lost    | true  => "its minus sign got lost."
+  :minus_lost    | false => "a minus sign got lost."
+  :sign_kept     | true  => "it crossed the = but kept its sign. It must change sign."
+  :sign_kept     | false => "a term crossed the = but kept its sign. It must change sign."
+  :one_side_only | _     => "only one side was changed. Do the same to both sides."
+  :unlike_terms  | true  => "it has no x, so it can't be joined to an x term."
+  :unlike_terms  | false => "a term with no x can't be joined to an x term."
+  :minus_bracket | _     => "a minus outside a bracket changes every sign inside."
+  :half_expanded | _     => "the number outside a bracket acts on every term inside."
+  :term_missed   | true  => "it was missed. Multiply or divide every term."
+  :term_missed   | false => "a term was missed. Multiply or divide every term."
+  :not_divided   | _     => "x is multiplied by a number. Divide to undo that."
+  :divided_again | _     => "x is divided by a number. Multiply to undo that."
+  :upside_down   | _     => "the division is upside down. Divide by the number that multiplies x."
 }
 
 table how_to_rewrite(reason: Unreadable) -> Str {

@@ -3,7 +3,7 @@ import ./working
 
 fn say(edit learner: Pupil, text: Str) -> Message {
   event = learner.receive(text)
-  reply(event, learner)
+  reply(text, event, learner)
 }
 
 test "a pupil solves a problem line by line, and gets the next" {
@@ -264,6 +264,13 @@ test "a term is named if it's in the last good line or the line that was sent" {
   expect last_reply(15, ["2X=28−1÷2."]).starts_with("Check the -1/2:")
 }
 
+test "a slip in practice names a term only from the practice, and not from the problem" {
+  var learner = Pupil()
+  for text in ["x + 1 = 8", "x = 9", "x + 2/2 = 5"] { _ = say(edit learner, text) }
+  expect say(edit learner, "x = 6").starts_with("Check that line: a term crossed the =")
+  expect say(edit learner, "x = 5 + 1").starts_with("Check the 1: it crossed the =")
+}
+
 test "the words for each slip make sense with no term" {
   for (good, sent, words) in [
     ("-5*x = -35", "5x = -35", "a minus sign got lost."),
@@ -346,6 +353,6 @@ test "whatever the slip, its term is named just if the pupil can find it" (
   }
 }
 
-test "every reply fits in one message" (event: Event, learner: Pupil) {
-  expect reply(event, learner).size <= 160
+test "every reply fits in one message" (text: Text, event: Event, learner: Pupil) {
+  expect reply(text, event, learner).size <= 160
 }

@@ -57,11 +57,12 @@ fn respond(take row: Pupil?, text: Str) -> (Pupil, Message) {
     result.0.current_work().last_good == notation.respell(text)
   }
 
-  // A slip that a reply names gives the line that was sent.
+  // A slip that a reply names gives the line that was sent. Its term is looked for in that text and
+  // in the last good line of the exercise that the pupil was on.
   claim if old row is some(was) and result.1.starts_with("Check ") {
     working.read_line(text) returns sent and any diagnosis: Diagnosis {
       meanings.explains(diagnosis, pupil.reread(was.current_work().last_good), sent.equation)
-        and result.1.starts_with(replies.explain(diagnosis))
+        and result.1.starts_with(replies.explain(diagnosis, was.current_work(), text))
     }
   }
 
@@ -76,9 +77,9 @@ fn respond(take row: Pupil?, text: Str) -> (Pupil, Message) {
 
   var learner = take row else {
     newcomer = Pupil()
-    return (newcomer, replies.reply(:enrolled, newcomer))
+    return (newcomer, replies.reply(text, :enrolled, newcomer))
   }
 
   event = learner.receive(text)
-  (learner, replies.reply(event, learner))
+  (learner, replies.reply(text, event, learner))
 }
