@@ -1,11 +1,7 @@
 # Notes
 
 ## Open questions
-- **Who connects?** The spec names TCP and text messages, but no gateway. We assume an SMS gateway that relays many pupils' texts, each on a line with its phone number.
-- **When does a slip "reproduce" a line?** We apply it to the pupil's last good line, and compare each side once its terms are collected, either way round. Having the same solution isn't enough. So from `3x + 5 = 20`, both `3x = 20 + 5` and `25 = 3x` are a sign slip, but `x = 25/3` is only called wrong.
-- **Does every wrong step lead to practice?** We assume not. If no known slip explains it, there's nothing to set an exercise about, so the pupil just tries again.
-- **Are these the right slips?** The spec lists none, so a teacher should read the ten at the top of src/slips.stet. These lines are only called wrong, and could be added: `3x = 15` from `3x = -15`, `5x = 7` from `5x = 35`, `x = 41/5 - 6` from `5x = 41 - 6`, and `5x = 6 - 41` from `5x + 6 = 41`.
-- **Should a slip also be looked for on the exercise?** We look only on the last good line, even if that was too long to quote and the reply showed the exercise in its place. A pupil who then slips on the exercise is only called wrong.
+- **Should the other slips' practice follow the operation too (rule 7)?** Only the slip of changing one side has an exercise for each operation. A term that's missed in dividing, as in `x + 6 = 41/5` from `5x + 6 = 41`, gets `x/2 + 1 = b`, which is solved by multiplying. A bracket that's half divided gets `2(x + a) = b`. We count multiplying and dividing as one operation there.
 
 ## Rules that must always hold
 1. If my line can be read, and is a linear equation with the same solution, it's accepted, whatever method I used. No other line is.
@@ -19,7 +15,11 @@
 9. Any term that I'm told to check is one that I can find in my last good line or my text.
 
 ## Other rules
+- Pupils don't connect themselves. An SMS gateway signs in with its token and relays their texts, each on a line with its phone number.
 - A line isn't linear if it anywhere multiplies x by x or divides by x, even if that would cancel, as in `0x*x + x = 7` or `x/(x - x + 1) = 7`. A pupil whose saved last good line is like that can still go on from it.
+- A slip reproduces a line when making it on the last good line gives both sides, once their terms are collected, either way round. Having the same solution isn't enough. So from `3x + 5 = 20`, both `3x = 20 + 5` and `25 = 3x` are a sign slip, but `x = 25/3` is only called wrong.
+- A slip is looked for only on the last good line, even if that was too long to quote and the reply showed the exercise in its place.
+- The slips are the ten at the top of src/slips.stet. A wrong line that none of them explains, such as `5x = 7` from `5x = 35`, starts no practice, and the pupil just tries again.
 - If several slips give the same line, the first in `Slip`'s list is named. A line that took two different slips is only called wrong.
 - A term isn't said to have crossed the `=` if its kind, x terms or numbers, is on each side just as before. So from `5x + 6 = 41`, `6 - 41 = 5x` is a sign slip, but `5x = 6 - 41` is only called wrong.
 - If only the x terms on one side changed, a multiplying slip is named only if that left one x or cleared their fraction, once collected. So from `9x - 5x = 28`, `3x = 28` is just bad arithmetic.
