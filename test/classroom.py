@@ -224,6 +224,12 @@ def send_heaviest_lines():
         print(f"{line[:12]}... {time.monotonic() - began:.3f} s")
 
     longest_text = (128 << 10) - len(pupil.phone) - 1
+    assert pupil.say("(" * 490 + "5x+2*3" + ")" * 490 + "=41").startswith("Good.")
+    for ending, reply in [("=47", "Check that line: a term"), ("=4·7", "Use ."), ("=4 x (7)", "Put")]:
+        assert pupil.say("5x" + " " * (longest_text - 10) + ending).startswith(reply), ending
+        if reply.startswith("Check"):
+            assert pupil.say("skip").startswith("Skipped. Back")
+    assert pupil.say("·" * (longest_text // 2)).startswith("That's too long")
     assert pupil.say("x" * longest_text).startswith("That's too long")
     assert pupil.say("x " * (longest_text // 2)).startswith("That's too long")
     assert pupil.exchange(f"{pupil.phone} {'x' * (longest_text + 1)}") == "ERR bad line"
