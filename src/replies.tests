@@ -212,11 +212,24 @@ test "whatever is done to only one side, the practice is one step of that operat
   // A side that comes to 0 can be multiplied alone, and the line is still good.
   if 7 * c + b == 0 { return }
   (side, other) = ("{c}x + {b}", "{7 * c + b}")
-  expect_practice('+', side, "{c}x", other, earlier)
+
+  // The two lines that this leaves out are in the next test.
+  if b != -14 * c { expect_practice('+', side, "{c}x", other, earlier) }
   expect_practice('/', side, "-({side})", other, earlier)
   if top != bottom {
     operation = if top.abs() > bottom { '*' } else { '/' }
     expect_practice(operation, side, "({top}/{bottom})({side})", other, earlier)
+  }
+}
+
+test "if a sign slip gives the line too, it's named in place of a change to one side" {
+  (side, changed, other) = each(("x - 14", "x", "-7"), ("-x + 14", "-x", "7"))
+  for (good, same_way, turned) in [
+    ("{side} = {other}", "{changed} = {other}", "{other} = {changed}"),
+    ("{other} = {side}", "{other} = {changed}", "{changed} = {other}"),
+  ] {
+    expect last_reply(1, [good, same_way]).ends_with("Practice first: x - 1 = 4")
+    expect last_reply(1, [good, turned]).ends_with("Practice first: x + 1 = 5")
   }
 }
 
