@@ -1,7 +1,7 @@
 # Notes
 
 ## Open questions
-- **Should the other slips' practice follow the operation too (rule 7)?** Only the slip of changing one side has an exercise for each operation. A term that's missed in dividing, as in `x + 6 = 41/5` from `5x + 6 = 41`, gets `x/2 + 1 = b`, which is solved by multiplying. A bracket that's half divided gets `2(x + a) = b`. We count multiplying and dividing as one operation there.
+- **Is a whole number that's written as a decimal already simple?** A decimal may stand "in place of a fraction", and 35 isn't one. So `5x = 35.0` gets "simplify each side", and `(x + 1)/2.0` isn't a bracket over a whole number. `x = 7.0` still finishes a problem.
 
 ## Rules that must always hold
 1. If my line can be read, and is a linear equation with the same solution, it's accepted, whatever method I used. No other line is.
@@ -13,6 +13,8 @@
 7. My practice makes me do the very operation that I got wrong.
 8. Whatever line was saved for me, I can go on from it.
 9. Any term that I'm told to check is one that I can find in my last good line or my text.
+10. A line that a hint gives me has my exercise's solution, and follows from my last good line by the step that its words name.
+11. From any line, repeating HINT brings me to the last step, and never takes it for me.
 
 ## Other rules
 - Pupils don't connect themselves. An SMS gateway signs in with its token and relays their texts, each on a line with its phone number.
@@ -27,6 +29,7 @@
 - A slip in removing brackets is looked for in one bracket of each term, and not in a bracket inside that.
 - In the last step, x counts as divided by a number only in a term such as `x/3` or `0.5x`. In `2.5x` or `2x/3` it counts as multiplied.
 - If only one side was multiplied, by more than 1 ignoring the sign, the practice is `x/a = b`. For any other factor it's `ax = b`. Both a and b are small whole numbers, a is at least 2, and the answer is whole. If adding or subtracting a term on one side gives the line too, as in `x = 14` from `x + x = 14`, it's `x - a = b`.
+- Outside the slip of changing one side, multiplying and dividing count as one operation (rule 7). So a term that's missed in dividing gets `x/2 + 1 = b`, and a bracket that's half divided gets `2(x + a) = b`.
 - A slip during practice is named, but starts no second detour.
 - A line that's good for the problem, but is sent during practice, is called good and has to be sent again afterward. If a slip in the practice exercise gives that line too, the slip is named instead.
 - A reply names a term as it is once collected, and only if it's written just so, spaces aside, in the last good line or the line just sent. It must be a whole term, in a bracket or not, or the whole inside of a bracket. A subtracted term counts with its minus. So there's no `x/2` in `0.5x`, no `8` in `16 - 8`, and no `21/2` in `2 1/2`. A bracket that holds only numbers is never named.
@@ -39,3 +42,23 @@
 - `6 ÷ 1/2` and `6 / 1/2` divide 6 by a half, and are written back as `6 / (1/2)`. Those brackets count toward a line's 1,000 characters. Other divisions go from left to right, as in `6/1/2` and `6 ÷ 1 ÷ 2`.
 - `x = 5/2`, `x = 2.5` and `x = 2 1/2` each finish a problem. `x = 10/4` is only a good step.
 - Everyone gets the same problems in the same order: two on each of eight topics, which then come round again with new numbers.
+- SKIP gives the answer of the exercise that's left, in lowest terms.
+
+### Hints
+- HINT, or `?`, works on the last good line of the problem or the practice. HELP mentions it, and so does the reply that asks for an `=`.
+- The next step is the first of these that applies:
+  1. A whole side, left before right, is a bracket holding x, over a whole number above 1. Multiply both sides by that.
+  2. A bracket holds x. Each term with such a bracket is replaced, where it stands, by its own simplified form.
+  3. A side isn't simple. Simplify each side.
+  4. Both sides have x. Remove the lower x term, counting its sign.
+  5. A number is beside the x term. Remove it.
+  6. x is multiplied by a fraction. Multiply both sides by its lowest denominator.
+  7. Divide both sides by the number that multiplies x.
+- Every step but the second simplifies both sides, and none swaps them. A simplified side has its x term and then its number, in lowest terms, with no zero unless the side is 0. The step's words write terms that way too.
+- A side is already simple if it differs from that only in spaces, in the order of its terms, or by a decimal or a mixed number in place of a fraction. A mixed number has to be in lowest terms. So `6 - 0.5x` and `2 1/2x` are simple, but `1/2x`, `5*x`, `+5x`, `x + -6` and `2 2/4` aren't.
+- A bracket holds x if x is written in it, even as in `2(x)` or `(x - x)`.
+- In the second step, a term that comes to 0 is left out. The other terms keep their spelling, and get a space on each side of the signs between them. One that would be read another way if it were sent back, such as a saved `8 / 4/2`, loses its spaces.
+- The step is "start again" if the last good line or the new one is too long to quote, or the words are over 50 characters. A line can be quoted in 40 characters, or 30 in practice. The exercise then becomes the last good line, but only once the pupil has had those words and sent HINT (rule 6).
+- The first HINT gives the words, and the next takes the step. A step that would finish the exercise is never taken.
+- Each "Not quite" after the first on a last good line gives what a first HINT would, and counts as giving the words. No other reply counts toward that.
+- Whether the words were given, and whether there's been a "Not quite", start afresh with each good step (even the same line again), step taken or new exercise, and at no other time. Practice has its own. Both survive a restart, and a pupil who was saved before there were hints has neither.
