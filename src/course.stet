@@ -1,10 +1,16 @@
 // The problems. Each depends only on its number, so Q7 is the same for everyone, as in a textbook.
 import random
+import ./fraction { Fraction }
 import ./slips { Scaling, Slip }
 import ./sms
+import ./working
 
 // An equation that we set, which leaves room in a message for a remark.
 pub type Exercise = Text where sms.fits(it, 24)
+
+// An exercise with its solution, in lowest terms. Together they leave room for the next prompt.
+pub data Answer { exercise: Exercise, solution: Solution }
+pub type Solution = Text where sms.fits(it, 24)
 
 // The topics in the order that they're taught. After the last, they come round with new numbers.
 type Topic =
@@ -65,4 +71,15 @@ pub fn practice(slip: Slip, scaling: Scaling?, earlier: Size) -> Exercise {
     :not_divided | :upside_down => "{a}x = {a * x}"
     :divided_again => "x/{a} = {x}"
   }
+}
+
+pub fn answer(exercise: Exercise) -> Answer {
+  claim result.exercise == exercise
+  claim working.read_kept_line(exercise) returns start and any root: Fraction {
+    start.equation.holds_only_at(root.exact()) and result.solution == "{root}"
+  }
+
+  root = working.reread(exercise).equation.solution() else panic("an exercise has one solution")
+  solution = Solution.of("{root}") else panic("an exercise has a short solution")
+  Answer { exercise, solution }
 }

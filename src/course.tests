@@ -1,9 +1,11 @@
 import ./linear { Equation }
 import ./working
 
+// It isn't solved already, and the answer that SKIP gives would finish it.
 fn needs_solving(exercise: Exercise) -> Bool {
   line = working.read_line(exercise)
-  line.equation.solution() is not none and not line.is_answer()
+  given = working.read_line("x = {answer(exercise).solution}")
+  given.is_answer() and given.equation.has_same_solution(line.equation) and not line.is_answer()
 }
 
 test "every problem has one solution, and takes some work" (number: QuestionNumber) {

@@ -1,6 +1,6 @@
 // Where one pupil has got to, and how each of their texts moves them on.
 import server/store
-import ./course { Exercise, QuestionNumber }
+import ./course { Answer, Exercise, QuestionNumber }
 import ./marking { Mark }
 import ./meanings
 import ./notation { Unreadable }
@@ -24,11 +24,7 @@ spec fn Work.is_on_track(self) -> Bool {
 }
 
 fn Work.mark(self, sent: Line) -> Mark {
-  marking.mark(reread(@exercise).equation, reread(@last_good), sent)
-}
-
-pub fn reread(text: Str) -> Line {
-  working.read_kept_line(text) catch _ { panic("only readable lines are kept") }
+  marking.mark(working.reread(@exercise).equation, working.reread(@last_good), sent)
 }
 
 pub type Pupil {
@@ -64,8 +60,8 @@ pub type Event =
   | enrolled
   | asked_for_help
   | asked_to_repeat
-  | skipped_problem
-  | skipped_practice
+  | skipped_problem(Answer)
+  | skipped_practice(Answer)
   | unreadable(Unreadable)
   | on_problem(Mark)
   | on_practice(Mark)
@@ -81,20 +77,21 @@ pub fn Pupil.receive(edit self, text: Str) -> Event {
   // Neither a slip nor anything that's sent during practice can lose the pupil's place.
   claim if old @practice is not none or @practice is not none { @is_at_place_of(old self) }
   claim @is_at_place_of(old self)
-    or result is :on_problem(:good_step) | :on_problem(:solved) | :skipped_problem
+    or result is :on_problem(:good_step) | :on_problem(:solved) | :skipped_problem(_)
 
   // A slip in the problem starts a detour, and solving or skipping the practice ends it.
   claim (@practice is not none)
     == if old @practice is none {
       result is :on_problem(:slipped(_))
     } else {
-      result is not :on_practice(:solved) | :skipped_practice
+      result is not :on_practice(:solved) | :skipped_practice(_)
     }
 
   // A line is accepted exactly when it has the solution of the exercise that the pupil is on.
   spec work = (old @practice) else old @problem
   claim if working.read_line(text) returns sent {
-    result.accepts_line() == sent.equation.shares_solution_with(reread(work.exercise).equation)
+    result.accepts_line()
+      == sent.equation.shares_solution_with(working.reread(work.exercise).equation)
   }
 
   claim if working.read_line(text) returns sent and result.accepts_line() {
@@ -112,17 +109,19 @@ pub fn Pupil.receive(edit self, text: Str) -> Event {
   // A slip is looked for on their last good line in that exercise.
   claim if working.read_line(text) returns sent {
     if result.mark() is some(:slipped(diagnosis)) {
-      slips.gives(diagnosis.slip, reread(work.last_good), sent.equation)
-        and meanings.explains(diagnosis, reread(work.last_good), sent.equation)
+      slips.gives(diagnosis.slip, working.reread(work.last_good), sent.equation)
+        and meanings.explains(diagnosis, working.reread(work.last_good), sent.equation)
     } else if not result.accepts_line() {
-      every slip in Slip.all { not slips.gives(slip, reread(work.last_good), sent.equation) }
+      every slip in Slip.all {
+        not slips.gives(slip, working.reread(work.last_good), sent.equation)
+      }
     }
   }
 
   // During practice, a line that's good for the problem isn't just called wrong.
   claim if working.read_line(text) returns sent and result is :too_soon | :on_practice(:wrong) {
     (result is :too_soon)
-      == sent.equation.shares_solution_with(reread(old @problem.exercise).equation)
+      == sent.equation.shares_solution_with(working.reread(old @problem.exercise).equation)
   }
 
   // Any other text gets no mark, and only the word SKIP skips anything.
@@ -130,13 +129,14 @@ pub fn Pupil.receive(edit self, text: Str) -> Event {
     result is :unreadable(_)
       | :asked_for_help
       | :asked_to_repeat
-      | :skipped_problem
-      | :skipped_practice
+      | :skipped_problem(_)
+      | :skipped_practice(_)
   }
 
-  claim if result is :skipped_problem | :skipped_practice {
+  claim if result is :skipped_problem(answer) | :skipped_practice(answer) {
     notation.respell(text) is "skip" | "skip."
-      and (result is :skipped_problem) == (old @practice is none)
+      and answer == course.answer(work.exercise)
+      and (result is :skipped_problem(_)) == (old @practice is none)
   }
 
   // A good step becomes the last good line, and a new exercise starts from its first line.
@@ -144,11 +144,11 @@ pub fn Pupil.receive(edit self, text: Str) -> Event {
     :on_problem(:good_step) | :on_practice(:good_step) => @question == old @question
       and (@practice else @problem).exercise == work.exercise
       and (@practice else @problem).last_good == notation.respell(text)
-    :on_problem(:solved) | :skipped_problem =>
+    :on_problem(:solved) | :skipped_problem(_) =>
       @question == old @question + 1 and @problem.is_start_of(course.problem(@question))
     :on_problem(:slipped(diagnosis)) => @practice is some(detour)
       and detour.is_start_of(course.practice(diagnosis.slip, diagnosis.scaling, old @detours))
-    :on_practice(:solved) | :skipped_practice => @practice is none
+    :on_practice(:solved) | :skipped_practice(_) => @practice is none
     else => self == old self
   }
 
@@ -167,14 +167,18 @@ fn Pupil.obey(edit self, command: Command) -> Event {
   match command {
     :help => :asked_for_help
     :repeat => :asked_to_repeat
-    :skip if @practice is none => {
-      @move_on()
-      :skipped_problem
-    }
-    :skip => {
-      @practice = none
-      :skipped_practice
-    }
+    :skip => @skip()
+  }
+}
+
+fn Pupil.skip(edit self) -> Event {
+  answer = course.answer(@current_work().exercise)
+  if @practice is none {
+    @move_on()
+    :skipped_problem(answer)
+  } else {
+    @practice = none
+    :skipped_practice(answer)
   }
 }
 

@@ -18,7 +18,7 @@ const keys: List<Text> = [
 fn typed(presses: [u8]) -> Text { presses.map(key => keys[Int(key) % keys.size]).join("") }
 
 fn text_for(move: Move, work: Work) -> Text {
-  line = reread(work.last_good)
+  line = working.reread(work.last_good)
   (left, right) = (line.equation.left, line.equation.right)
   match move {
     :make_slip(slip, choice) => {
@@ -56,7 +56,7 @@ test "a pupil can go on from a saved line whose x might have meant times" {
     == "Q1: 5x + 6 = 41. Go on from: {last_good}"
   expect learner.receive(last_good) is :unreadable(:number_after_x)
   expect learner.receive("x = 60") is :on_problem(:slipped(Diagnosis { slip: :not_divided, .. }))
-  expect learner.receive("skip") is :skipped_practice
+  expect learner.receive("skip") is :skipped_practice(_)
   expect learner.receive("10x = 70") is :on_problem(:good_step)
 }
 
@@ -65,7 +65,7 @@ test "a pupil can go on from a saved line that's no longer called linear" {
   var learner = Pupil { question: 1, problem }
   expect learner.receive(problem.last_good) is :unreadable(:not_linear)
   expect learner.receive("x = 30") is :on_problem(:slipped(Diagnosis { slip: :not_divided, .. }))
-  expect learner.receive("skip") is :skipped_practice
+  expect learner.receive("skip") is :skipped_practice(_)
   expect learner.problem == problem
   expect learner.receive("x = 7") is :on_problem(:solved)
 }

@@ -2,6 +2,7 @@
 // The parts have sizes that add up to one message, so nothing is ever cut short.
 must only panic explicitly
 
+import ./course { Answer }
 import ./notation { Unreadable }
 import ./pupil { Event, Pupil, Work }
 import ./slips { Diagnosis, Slip }
@@ -30,17 +31,19 @@ pub fn reply(text: Str, event: Event, learner: Pupil) -> Message {
       result.starts_with(explain(diagnosis, learner.problem, text))
     :on_practice(:slipped(diagnosis)) =>
       result.starts_with(explain(diagnosis, learner.current_work(), text))
+    :skipped_problem(answer) | :skipped_practice(answer) =>
+      result.starts_with("Skipped. {answer.exercise} gives x = {answer.solution}. ")
     else => true
   }
 
   // The end says what to work on.
   claim match event {
-    :enrolled | :skipped_problem | :on_problem(:solved) =>
+    :enrolled | :skipped_problem(_) | :on_problem(:solved) =>
       result.ends_with("Q{learner.question}: {learner.problem.exercise}")
     :on_problem(:slipped(_)) => if learner.practice is some(work) {
       result.ends_with("Practice first: {work.exercise}")
     }
-    :on_practice(:solved) | :skipped_practice => if learner.practice is none {
+    :on_practice(:solved) | :skipped_practice(_) => if learner.practice is none {
       ends_at(result, "Back to Q{learner.question}. Go on", learner.problem, 40)
     }
     else => if learner.practice is some(work) {
@@ -57,8 +60,8 @@ pub fn reply(text: Str, event: Event, learner: Pupil) -> Message {
     :asked_for_help =>
       "Send one equation per text until x is alone. Use * and /. Or send REPEAT or SKIP. {go_on}"
     :asked_to_repeat => "{pose(learner)}. {go_on}"
-    :skipped_problem => "Skipped. {pose(learner)}"
-    :skipped_practice => "Skipped. Back to Q{learner.question}. {go_on}"
+    :skipped_problem(answer) => "Skipped. {give(answer)} {pose(learner)}"
+    :skipped_practice(answer) => "Skipped. {give(answer)} Back to Q{learner.question}. {go_on}"
     :on_problem(:solved) => "Correct! {pose(learner)}"
     :on_problem(:slipped(diagnosis)) => {
       remark = explain(diagnosis, learner.problem, text)
@@ -78,6 +81,8 @@ pub fn reply(text: Str, event: Event, learner: Pupil) -> Message {
 }
 
 fn pose(learner: Pupil) -> Prompt { "Q{learner.question}: {learner.problem.exercise}" }
+
+fn give(answer: Answer) -> Text { "{answer.exercise} gives x = {answer.solution}." }
 
 // A line that's too long to quote gives way to its exercise.
 fn resume(learner: Pupil) -> Prompt {

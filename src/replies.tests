@@ -59,8 +59,9 @@ test "HELP and REPEAT say where the pupil is" {
 test "SKIP leaves the practice if there is one, and otherwise the problem" {
   var learner = Pupil()
   for text in ["5x = 35", "x = 30"] { _ = say(edit learner, text) }
-  expect say(edit learner, "skip") == "Skipped. Back to Q1. Go on from: 5x = 35"
-  expect say(edit learner, "skip") == "Skipped. Q2: 5x + 2 = 12"
+  expect say(edit learner, "skip")
+    == "Skipped. 3x = 12 gives x = 4. Back to Q1. Go on from: 5x = 35"
+  expect say(edit learner, "skip") == "Skipped. 5x + 6 = 41 gives x = 7. Q2: 5x + 2 = 12"
 }
 
 test "a line or a term that's too long for the reply is left out, and still counts" {
@@ -135,6 +136,12 @@ fn last_reply(question: Int, lines: [Str]) -> Text {
   var learner = at_question(question)
   for line in lines[..lines.size - 1] { expect say(edit learner, line).starts_with("Good.") }
   say(edit learner, lines[lines.size - 1])
+}
+
+test "SKIP gives the answer in lowest terms, whatever line the pupil had got to" {
+  expect last_reply(15, ["8x = 114", "SKIP"])
+    == "Skipped. (4x - 1)/2 = 28 gives x = 57/4. Q16: (3x - 1)/2 = 27"
+  expect last_reply(11, ["SKIP"]).contains(" gives x = -3. Q12: ")
 }
 
 test "a pupil who multiplies only one side is set a step of multiplying" {

@@ -47,7 +47,7 @@ fn respond(take row: Pupil?, text: Str) -> (Pupil, Message) {
   spec is_accepted = result.1.starts_with("Good.") or result.1.starts_with("Correct!")
   claim if old row is some(was) and working.read_line(text) returns sent {
     is_accepted
-      == sent.equation.shares_solution_with(pupil.reread(was.current_work().exercise).equation)
+      == sent.equation.shares_solution_with(working.reread(was.current_work().exercise).equation)
   }
 
   claim if old row is none or working.read_line(text) fails _ { not is_accepted }
@@ -61,7 +61,7 @@ fn respond(take row: Pupil?, text: Str) -> (Pupil, Message) {
   // in the last good line of the exercise that the pupil was on.
   claim if old row is some(was) and result.1.starts_with("Check ") {
     working.read_line(text) returns sent and any diagnosis: Diagnosis {
-      meanings.explains(diagnosis, pupil.reread(was.current_work().last_good), sent.equation)
+      meanings.explains(diagnosis, working.reread(was.current_work().last_good), sent.equation)
         and result.1.starts_with(replies.explain(diagnosis, was.current_work(), text))
     }
   }

@@ -54,6 +54,10 @@ pub fn read_kept_line(text: Str) -> Line {
   collect_sides(text, left, right)
 }
 
+pub fn reread(text: Str) -> Line {
+  read_kept_line(text) catch _ { panic("only readable lines are kept") }
+}
+
 fn collect_sides(take text: Text, take left: Expression, take right: Expression) -> Line {
   equation = Equation { left: linear.collect(left), right: linear.collect(right) }
   Line { text, left, right, equation }

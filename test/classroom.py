@@ -176,6 +176,11 @@ def say_plainly(pupil, line):
     return pupil.say(line)
 
 
+def skip_practice(pupil, reply):
+    practice = reply.split("Practice first: ")[1]
+    assert pupil.say("skip").startswith(f"Skipped. {practice} gives x = {solution(practice)}. Back")
+
+
 def work_through_course(number):
     rng, pupil = random.Random(number), Pupil(number)
     reply = pupil.say("hi")
@@ -188,7 +193,8 @@ def work_through_course(number):
                 assert pupil.say(raised).startswith("Use . for a decimal point"), raised
             reply = say_plainly(pupil, line)
             if "Practice first: " in reply:  # A wrong line may happen to be a known slip.
-                assert not is_good and pupil.say("skip").startswith("Skipped. Back"), (line, reply)
+                assert not is_good, (line, reply)
+                skip_practice(pupil, reply)
                 continue
             expected = "Good." if is_good else ("Not quite", "That's true whatever x is")
             assert reply.startswith(expected), (line, reply)
@@ -225,10 +231,11 @@ def send_heaviest_lines():
 
     longest_text = (128 << 10) - len(pupil.phone) - 1
     assert pupil.say("(" * 490 + "5x+2*3" + ")" * 490 + "=41").startswith("Good.")
-    for ending, reply in [("=47", "Check that line: a term"), ("=4·7", "Use ."), ("=4 x (7)", "Put")]:
-        assert pupil.say("5x" + " " * (longest_text - 10) + ending).startswith(reply), ending
-        if reply.startswith("Check"):
-            assert pupil.say("skip").startswith("Skipped. Back")
+    for ending, start in [("=47", "Check that line: a term"), ("=4·7", "Use ."), ("=4 x (7)", "Put")]:
+        reply = pupil.say("5x" + " " * (longest_text - 10) + ending)
+        assert reply.startswith(start), ending
+        if start.startswith("Check"):
+            skip_practice(pupil, reply)
     assert pupil.say("·" * (longest_text // 2)).startswith("That's too long")
     assert pupil.say("x" * longest_text).startswith("That's too long")
     assert pupil.say("x " * (longest_text // 2)).startswith("That's too long")
