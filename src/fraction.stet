@@ -103,6 +103,12 @@ pub fn Fraction.lowest_denominator(self) -> Fraction {
   Fraction { numerator: @in_lowest_terms().denominator, denominator: Integer.from_int(1) }
 }
 
+pub fn Fraction.is_whole(self) -> Bool {
+  claim result == (@exact().top % @exact().bottom == 0)
+
+  @numerator.div_rem_floor(@denominator) is some(division) and division.remainder.is_zero()
+}
+
 // Whether it's 1 over a whole number, such as 1/3 or -2/8.
 pub fn Fraction.is_unit_fraction(self) -> Bool {
   claim result == (@exact().top != 0 and @exact().bottom % @exact().top == 0)

@@ -204,7 +204,7 @@ pub fn has_term(line: Str, term: Str) -> Bool {
 }
 
 // A space between digits stays, since 2 1/2 isn't 21/2.
-fn without_spaces(line: Str) -> Text {
+pub fn without_spaces(line: Str) -> Text {
   var joined = ""
   for word in line.words() {
     if joined.bytes.last() is some('0'..='9') and word[0].is_digit() { joined.push(' ') }
@@ -243,6 +243,19 @@ fn parse_side(text: Str) -> Expression {
   side = parse_sum(edit input)
   if input.skip_to_token() is not none { fail Unreadable.garbled }
   side
+}
+
+// Returns the terms of one side of a line that `parse` reads. Each comes with its text, which
+// includes the sign before it.
+pub fn parse_terms(side: Str) -> List<(Text, Expression)> {
+  var input = scan.new(side), terms = List<(Text, Expression)>()
+  while input.skip_to_token() is not none {
+    start = input.offset()
+    term = parse_term(edit input)
+    terms.push((input.text_since(start).trim(), term))
+  }
+
+  terms
 }
 
 fn parse_sum(edit input: Scanner) -> Expression {

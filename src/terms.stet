@@ -105,6 +105,6 @@ fn Bracket.times(take self, factor: Fraction) -> Bracket {
   Bracket { ..self, factor: @factor.times(factor) }
 }
 
-fn value_of(part: Expression) -> Linear {
+pub fn value_of(part: Expression) -> Linear {
   linear.collect(part) catch _ { panic("every part of a Line is linear") }
 }
