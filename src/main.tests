@@ -58,6 +58,33 @@ test "each pupil keeps their own place, even after a power failure" {
   })
 }
 
+test "a first text that's HINT only enrolls the pupil" {
+  with_server(() => {
+    expect relay("gateway", amina, "HINT") == welcome
+    expect relay("gateway", amina, "HINT")
+      == "Hint: take 6 from both sides. Send HINT to see it done. Go on from: 5x + 6 = 41"
+  })
+}
+
+test "practice has its own hints, and the problem's words outlast it and a power failure" {
+  with_server(() => {
+    expect relay("before", amina, "hi") == welcome
+    for _ in 1..9 { _ = relay("before", amina, "SKIP") }
+    words = "Hint: multiply out the brackets. Send HINT to see it done."
+    expect relay("before", amina, "HINT") == "{words} Go on from: 4(x + 2) = 16"
+    expect relay("before", amina, "4x + 2 = 16")?.ends_with("Practice first: 2(x + 1) = 10") == true
+    expect relay("before", amina, "HINT") == "{words} Practice, go on from: 2(x + 1) = 10"
+    expect relay("before", amina, "HINT")
+      == "So we multiply out the brackets. Practice, go on from: 2x + 2 = 10"
+    expect relay("before", amina, "x = 4") == "Correct! Back to Q9. Go on from: 4(x + 2) = 16"
+
+    power_loss()
+    start([])
+    expect relay("after", amina, "HINT")
+      == "So we multiply out the brackets. Go on from: 4x + 8 = 16"
+  })
+}
+
 test "an answer that arrives on several connections at once is counted once" {
   with_server(() => {
     expect relay("gateway", amina, "hi") == welcome
@@ -69,7 +96,9 @@ test "an answer that arrives on several connections at once is counted once" {
 }
 
 // Each of these means something else at another place, so a mix-up between pupils would show.
-const texts: List<Text> = ["5x = 35", "5x = 47", "x = 30", "x = 4", "x = 7", "SKIP", "REPEAT"]
+const texts: List<Text> = [
+  "5x = 35", "5x = 47", "x = 30", "x = 4", "x = 7", "SKIP", "REPEAT", "HINT",
+]
 
 data Sending { pupil: Int, text: Int } where 0 <= pupil < 3 and 0 <= text < texts.size
 type Sendings = List<Sending> where it.size <= 12

@@ -1,6 +1,7 @@
 // Where one pupil has got to, and how each of their texts moves them on.
 import server/store
 import ./course { Answer, Exercise, QuestionNumber }
+import ./hints { Hint, Words }
 import ./marking { Mark }
 import ./meanings
 import ./notation { Unreadable }
@@ -8,13 +9,24 @@ import ./slips { Slip }
 import ./working { Line }
 
 // An exercise that's being solved. Its last good line starts as the exercise itself.
-pub data Work { exercise: Exercise, last_good: Text }
+pub data Work {
+  exercise: Exercise,
+  last_good: Text,
+  has_words: Bool = false,  // whether the words of the step from that line have been given
+}
 
 fn Work.new(exercise: Exercise) -> Work { Work { exercise, last_good: exercise } }
 
 spec fn Work.is_start_of(self, exercise: Exercise) -> Bool {
-  @exercise == exercise and @last_good == exercise
+  self == Work { exercise, last_good: exercise }
 }
+
+spec fn Work.is_at_line_of(self, other: Work) -> Bool {
+  @exercise == other.exercise and @last_good == other.last_good
+}
+
+// What's remembered about the old line starts afresh.
+fn Work.going_on_from(self, take line: Text) -> Work { Work { ..Work(@exercise), last_good: line } }
 
 spec fn Work.is_on_track(self) -> Bool {
   @last_good == @exercise
@@ -44,6 +56,16 @@ pub fn Pupil.new() -> Pupil {
 
 pub fn Pupil.current_work(self) -> Work { @practice else @problem }
 
+fn Pupil.set_current_work(edit self, take work: Work) {
+  if @practice is none { @problem = work } else { @practice = work }
+}
+
+// A prompt has less room to quote a line in practice, since it has to say that it's practice.
+fn Pupil.next_hint(self) -> Hint {
+  work = @current_work()
+  hints.next(work.exercise, work.last_good, if @practice is none { 40 } else { 30 })
+}
+
 spec fn Pupil.is_at_place_of(self, other: Pupil) -> Bool {
   @question == other.question and @problem == other.problem
 }
@@ -53,13 +75,15 @@ spec fn Pupil.is_on_track(self) -> Bool {
 }
 
 // The words that a pupil can send in place of a line.
-type Command = help | repeat | skip
+type Command = help | hint | repeat | skip
 
 // What came of a text, for the reply to put into words.
 pub type Event =
   | enrolled
   | asked_for_help
   | asked_to_repeat
+  | hinted(Hint)
+  | step_taken(Words)
   | skipped_problem(Answer)
   | skipped_practice(Answer)
   | unreadable(Unreadable)
@@ -76,8 +100,8 @@ pub spec fn Event.accepts_line(self) -> Bool { @mark() is some(:good_step | :sol
 pub fn Pupil.receive(edit self, text: Str) -> Event {
   // Neither a slip nor anything that's sent during practice can lose the pupil's place.
   claim if old @practice is not none or @practice is not none { @is_at_place_of(old self) }
-  claim @is_at_place_of(old self)
-    or result is :on_problem(:good_step) | :on_problem(:solved) | :skipped_problem(_)
+  claim (@question == old @question and @problem.is_at_line_of(old @problem))
+    or result is :on_problem(:good_step | :solved) | :step_taken(_) | :skipped_problem(_)
 
   // A slip in the problem starts a detour, and solving or skipping the practice ends it.
   claim (@practice is not none)
@@ -129,6 +153,8 @@ pub fn Pupil.receive(edit self, text: Str) -> Event {
     result is :unreadable(_)
       | :asked_for_help
       | :asked_to_repeat
+      | :hinted(_)
+      | :step_taken(_)
       | :skipped_problem(_)
       | :skipped_practice(_)
   }
@@ -139,11 +165,26 @@ pub fn Pupil.receive(edit self, text: Str) -> Event {
       and (result is :skipped_problem(_)) == (old @practice is none)
   }
 
-  // A good step becomes the last good line, and a new exercise starts from its first line.
+  // HINT gives the next step's words. Once they've been given it takes the step, unless it's the
+  // last.
+  spec hint = (old self).next_hint()
+  claim if working.read_line(text) fails _ {
+    (result is :hinted(_) | :step_taken(_))
+      == (notation.respell(text) is "hint" | "hint." | "?" | "?.")
+  }
+
+  claim if result is :hinted(given) { given == hint and (not work.has_words or hint.line is none) }
+  claim if result is :step_taken(words) { words == hint.words and work.has_words }
+
+  // A good step or a step taken becomes the last good line, and a new exercise starts from its
+  // first line. Only those three forget the help that's been given.
   claim match result {
     :on_problem(:good_step) | :on_practice(:good_step) => @question == old @question
-      and (@practice else @problem).exercise == work.exercise
-      and (@practice else @problem).last_good == notation.respell(text)
+      and @current_work() == Work { exercise: work.exercise, last_good: notation.respell(text) }
+    :step_taken(_) => @question == old @question
+      and hint.line is some(line)
+      and @current_work() == Work { exercise: work.exercise, last_good: line }
+    :hinted(_) => @question == old @question and @current_work() == Work { ..work, has_words: true }
     :on_problem(:solved) | :skipped_problem(_) =>
       @question == old @question + 1 and @problem.is_start_of(course.problem(@question))
     :on_problem(:slipped(diagnosis)) => @practice is some(detour)
@@ -157,7 +198,8 @@ pub fn Pupil.receive(edit self, text: Str) -> Event {
 
   sent = working.read_line(text) catch reason {
     word = notation.respell(text).trim_suffix(".")
-    return @obey(Command.from_name(word) else return :unreadable(reason))
+    command = if word == "?" { some(Command.hint) } else { Command.from_name(word) }
+    return @obey(command else return :unreadable(reason))
   }
 
   if @practice is some(detour) { @step_in_practice(detour, sent) } else { @step_in_problem(sent) }
@@ -166,9 +208,23 @@ pub fn Pupil.receive(edit self, text: Str) -> Event {
 fn Pupil.obey(edit self, command: Command) -> Event {
   match command {
     :help => :asked_for_help
+    :hint => @give_hint()
     :repeat => :asked_to_repeat
     :skip => @skip()
   }
+}
+
+// The words come first, and then the step, unless it's the last.
+fn Pupil.give_hint(edit self) -> Event {
+  hint = @next_hint()
+  work = @current_work()
+  if work.has_words and hint.line is some(line) {
+    @set_current_work(work.going_on_from(line))
+    return :step_taken(hint.words)
+  }
+
+  @set_current_work(Work { ..work, has_words: true })
+  :hinted(hint)
 }
 
 fn Pupil.skip(edit self) -> Event {
@@ -186,7 +242,7 @@ fn Pupil.step_in_problem(edit self, sent: Line) -> Event {
   mark = @problem.mark(sent)
   match mark {
     :solved => @move_on()
-    :good_step => @problem.last_good = sent.text
+    :good_step => @problem = @problem.going_on_from(sent.text)
     :slipped(diagnosis) => {
       @practice = Work(course.practice(diagnosis.slip, diagnosis.scaling, @detours))
       @detours += 1
@@ -202,7 +258,7 @@ fn Pupil.step_in_practice(edit self, work: Work, sent: Line) -> Event {
   mark = work.mark(sent)
   match mark {
     :solved => @practice = none
-    :good_step => @practice = Work { ..work, last_good: sent.text }
+    :good_step => @practice = work.going_on_from(sent.text)
     :wrong if @problem.mark(sent) is :good_step | :solved => return :too_soon
     :always_true | :slipped(_) | :wrong => {}
   }

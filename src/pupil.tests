@@ -49,6 +49,26 @@ test "whatever a pupil sends, they can still finish the problem from their last 
   expect learner.receive(text_for(:answer, learner.problem)) is :on_problem(:solved)
 }
 
+test "whatever a pupil has sent, HINT brings them to the last step and no further" (
+  moves: List<Move>,
+) {
+  var learner = Pupil()
+  for move in moves { _ = learner.receive(text_for(move, learner.current_work())) }
+
+  before = copy learner
+  exercise = working.read_line(learner.current_work().exercise).equation
+  for _ in 0..24 {
+    if learner.receive("HINT") is :step_taken(_) {
+      line = working.read_line(learner.current_work().last_good)
+      expect line.equation.has_same_solution(exercise) and not line.is_answer()
+    }
+  }
+
+  expect learner.receive("HINT") is :hinted(Hint { line: none, .. })
+  expect learner.question == before.question
+  expect (learner.practice is none) == (before.practice is none)
+}
+
 test "a pupil can go on from a saved line whose x might have meant times" {
   last_good = each("5 x (2) = 70", "(5) x (2) = 70", "10 x -0 = 70")
   var learner = Pupil { question: 1, problem: Work { exercise: "5x + 6 = 41", last_good } }

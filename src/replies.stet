@@ -3,6 +3,7 @@
 must only panic explicitly
 
 import ./course { Answer }
+import ./hints { Hint }
 import ./notation { Unreadable }
 import ./pupil { Event, Pupil, Work }
 import ./slips { Diagnosis, Slip }
@@ -57,9 +58,10 @@ pub fn reply(text: Str, event: Event, learner: Pupil) -> Message {
   match event {
     :enrolled =>
       "Karibu! Solve for x. Send one line of working in each text, or HELP. {pose(learner)}"
-    :asked_for_help =>
-      "Send one equation per text until x is alone. Use * and /. Or send REPEAT or SKIP. {go_on}"
+    :asked_for_help => "Send one equation per text until x is alone. Use * and /. Or send HINT, REPEAT or SKIP. {go_on}"
     :asked_to_repeat => "{pose(learner)}. {go_on}"
+    :hinted(hint) => "{offer(hint)} {go_on}"
+    :step_taken(words) => "So we {words}. {go_on}"
     :skipped_problem(answer) => "Skipped. {give(answer)} {pose(learner)}"
     :skipped_practice(answer) => "Skipped. {give(answer)} Back to Q{learner.question}. {go_on}"
     :on_problem(:solved) => "Correct! {pose(learner)}"
@@ -81,6 +83,11 @@ pub fn reply(text: Str, event: Event, learner: Pupil) -> Message {
 }
 
 fn pose(learner: Pupil) -> Prompt { "Q{learner.question}: {learner.problem.exercise}" }
+
+fn offer(hint: Hint) -> Text {
+  next = if hint.line is none { "The last step is yours." } else { "Send HINT to see it done." }
+  "Hint: {hint.words}. {next}"
+}
 
 fn give(answer: Answer) -> Text { "{answer.exercise} gives x = {answer.solution}." }
 
@@ -129,7 +136,7 @@ table broken_rule(slip: Slip, is_term_named: Bool) -> Str {
 
 table how_to_rewrite(reason: Unreadable) -> Str {
   :too_long           => "That's too long for me. Send one short line."
-  :no_equals          => "Send an equation with an = sign, like 2x = 6 or x = 3."
+  :no_equals          => "Send an equation with an = sign, like 2x = 6 or x = 3. Or send HINT."
   :many_equals        => "Send one step at a time, with just one = sign."
   :other_letter       => "Send only the equation, with x as its only letter."
   :number_after_x     => "Put the number before x, as in 3x. For times, use *, as in 3*4."
