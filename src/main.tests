@@ -85,6 +85,16 @@ test "practice has its own hints, and the problem's words outlast it and a power
   })
 }
 
+test "a wrong line is still counted after a power failure" {
+  with_server(() => {
+    for text in ["hi", "x = 8"] { _ = relay("before", amina, text) }
+    power_loss()
+    start([])
+    expect relay("after", amina, "x = 9")
+      == "Not quite. Hint: take 6 from both sides. Send HINT to see it done. Go on from: 5x + 6 = 41"
+  })
+}
+
 test "an answer that arrives on several connections at once is counted once" {
   with_server(() => {
     expect relay("gateway", amina, "hi") == welcome

@@ -13,6 +13,7 @@ pub data Work {
   exercise: Exercise,
   last_good: Text,
   has_words: Bool = false,  // whether the words of the step from that line have been given
+  was_wrong: Bool = false,  // whether there's been a "Not quite" on that line
 }
 
 fn Work.new(exercise: Exercise) -> Work { Work { exercise, last_good: exercise } }
@@ -89,10 +90,15 @@ pub type Event =
   | unreadable(Unreadable)
   | on_problem(Mark)
   | on_practice(Mark)
-  | too_soon  // a good line for the problem, sent during practice
+  | wrong_again(Hint)  // any wrong line after the first from one last good line
+  | too_soon           // a good line for the problem, sent during practice
 
 pub spec fn Event.mark(self) -> Mark? {
-  if self is :on_problem(mark) | :on_practice(mark) { mark } else { none }
+  match self {
+    :on_problem(mark) | :on_practice(mark) => mark
+    :wrong_again(_) => :wrong
+    else => none
+  }
 }
 
 pub spec fn Event.accepts_line(self) -> Bool { @mark() is some(:good_step | :solved) }
@@ -124,9 +130,9 @@ pub fn Pupil.receive(edit self, text: Str) -> Event {
 
   claim if working.read_line(text) returns _ {
     if old @practice is none {
-      result is :on_problem(_)
+      result is :on_problem(_) | :wrong_again(_)
     } else {
-      result is :on_practice(_) | :too_soon
+      result is :on_practice(_) | :wrong_again(_) | :too_soon
     }
   }
 
@@ -143,7 +149,9 @@ pub fn Pupil.receive(edit self, text: Str) -> Event {
   }
 
   // During practice, a line that's good for the problem isn't just called wrong.
-  claim if working.read_line(text) returns sent and result is :too_soon | :on_practice(:wrong) {
+  claim if working.read_line(text) returns sent
+      and old @practice is not none
+      and (result is :too_soon or result.mark() is some(:wrong)) {
     (result is :too_soon)
       == sent.equation.shares_solution_with(working.reread(old @problem.exercise).equation)
   }
@@ -176,6 +184,10 @@ pub fn Pupil.receive(edit self, text: Str) -> Event {
   claim if result is :hinted(given) { given == hint and (not work.has_words or hint.line is none) }
   claim if result is :step_taken(words) { words == hint.words and work.has_words }
 
+  // Only the first wrong line from a last good line gets no hint.
+  claim if result.mark() is some(:wrong) { (result is :wrong_again(_)) == work.was_wrong }
+  claim if result is :wrong_again(given) { given == hint }
+
   // A good step or a step taken becomes the last good line, and a new exercise starts from its
   // first line. Only those three forget the help that's been given.
   claim match result {
@@ -184,7 +196,10 @@ pub fn Pupil.receive(edit self, text: Str) -> Event {
     :step_taken(_) => @question == old @question
       and hint.line is some(line)
       and @current_work() == Work { exercise: work.exercise, last_good: line }
-    :hinted(_) => @question == old @question and @current_work() == Work { ..work, has_words: true }
+    :hinted(_) | :wrong_again(_) => @question == old @question
+      and @current_work() == Work { ..work, has_words: true }
+    :on_problem(:wrong) | :on_practice(:wrong) => @question == old @question
+      and @current_work() == Work { ..work, was_wrong: true }
     :on_problem(:solved) | :skipped_problem(_) =>
       @question == old @question + 1 and @problem.is_start_of(course.problem(@question))
     :on_problem(:slipped(diagnosis)) => @practice is some(detour)
@@ -202,7 +217,13 @@ pub fn Pupil.receive(edit self, text: Str) -> Event {
     return @obey(command else return :unreadable(reason))
   }
 
-  if @practice is some(detour) { @step_in_practice(detour, sent) } else { @step_in_problem(sent) }
+  event = if @practice is some(detour) {
+    @step_in_practice(detour, sent)
+  } else {
+    @step_in_problem(sent)
+  }
+
+  if event is :on_problem(:wrong) | :on_practice(:wrong) { @count_wrong_line(event) } else { event }
 }
 
 fn Pupil.obey(edit self, command: Command) -> Event {
@@ -225,6 +246,19 @@ fn Pupil.give_hint(edit self) -> Event {
 
   @set_current_work(Work { ..work, has_words: true })
   :hinted(hint)
+}
+
+// The first keeps its event. Each later one gives the words of a hint.
+fn Pupil.count_wrong_line(edit self, take event: Event) -> Event {
+  work = @current_work()
+  if not work.was_wrong {
+    @set_current_work(Work { ..work, was_wrong: true })
+    return event
+  }
+
+  hint = @next_hint()
+  @set_current_work(Work { ..work, has_words: true })
+  :wrong_again(hint)
 }
 
 fn Pupil.skip(edit self) -> Event {

@@ -89,3 +89,13 @@ test "a pupil can go on from a saved line that's no longer called linear" {
   expect learner.problem == problem
   expect learner.receive("x = 7") is :on_problem(:solved)
 }
+
+// An old row is read with the defaults of the fields that it lacks.
+test "a pupil who was saved before there were hints keeps their place, and has had no help" {
+  problem = Work { exercise: "5x + 6 = 41", last_good: "5x = 41 - 6" }
+  var learner = Pupil { question: 1, problem }
+  expect learner.receive("5x = 34") is :on_problem(:wrong)
+  expect learner.receive("HINT") is :hinted(Hint { words: "simplify each side", .. })
+  expect learner.receive("HINT") is :step_taken("simplify each side")
+  expect learner.problem.last_good == "5x = 35"
+}

@@ -77,6 +77,7 @@ pub fn reply(text: Str, event: Event, learner: Pupil) -> Message {
       "That's true whatever x is, so it doesn't help to find x. {go_on}"
     :on_problem(:wrong) | :on_practice(:wrong) =>
       "Not quite: that changes the answer. Check your arithmetic, and don't round. {go_on}"
+    :wrong_again(hint) => "Not quite. {offer(hint)} {go_on}"
     :too_soon => "That's good for Q{learner.question}, so send it again after this. {go_on}"
     :unreadable(reason) => "{how_to_rewrite(reason)} {go_on}"
   }

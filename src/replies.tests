@@ -383,6 +383,71 @@ test "in practice, a hint works from a line of up to 30 characters, or starts th
   expect say(edit learner, "HINT") == "So we {step}"
 }
 
+const not_quite = "Not quite: that changes the answer. Check your arithmetic, and don't round."
+
+test "each wrong line after the first gets a hint, which counts as giving the words" {
+  var learner = Pupil()
+  expect say(edit learner, "x = 8") == "{not_quite} Go on from: 5x + 6 = 41"
+
+  before = copy learner
+  for text in ["sijui", "HELP"] { expect say(edit learner, text).contains("HINT") }
+  _ = say(edit learner, "REPEAT")
+  expect learner == before
+
+  hinted =
+    "Not quite. Hint: take 6 from both sides. Send HINT to see it done. Go on from: 5x + 6 = 41"
+  expect_replies(edit learner, [
+    ("x = 9", hinted),
+    ("x = 10", hinted),
+    ("HINT", "So we take 6 from both sides. Go on from: 5x = 35"),
+    ("x = 8", "{not_quite} Go on from: 5x = 35"),
+    (
+      "x = 9",
+      "Not quite. Hint: divide both sides by 5. The last step is yours. Go on from: 5x = 35",
+    ),
+  ])
+}
+
+test "no other reply counts as a wrong line, or forgets one" {
+  var learner = Pupil()
+  others: List<Text> = ["HELP", "x = x", "x = ", "5x = 47", "x = 7", "x = 99", "x = 98", "SKIP"]
+  for start in ["Not quite:", "Not quite. Hint: take 6"] {
+    for text in others { _ = say(edit learner, text) }
+    expect say(edit learner, "x = 8").starts_with(start)
+  }
+}
+
+test "a first wrong line neither gives the words nor forgets them" {
+  (first, next) = each(("REPEAT", "Hint: take 6"), ("HINT", "So we take 6"))
+  var learner = Pupil()
+  _ = say(edit learner, first)
+  expect say(edit learner, "x = 8").starts_with(not_quite)
+  expect say(edit learner, "HINT").starts_with(next)
+}
+
+test "practice counts its own wrong lines, and not one that's good for the problem" {
+  var learner = Pupil()
+  for text in ["x = 8", "5x = 47", "x = 7", "x = 5 + 1"] { _ = say(edit learner, text) }
+  expect_replies(edit learner, [
+    ("x = 99", "{not_quite} Practice, go on from: x + 1 = 5"),
+    ("x = 7", "That's good for Q1, so send it again after this. Practice, go on from: x + 1 = 5"),
+    (
+      "x = 99",
+      "Not quite. Hint: take 1 from both sides. The last step is yours. Practice, go on from: x + 1 = 5",
+    ),
+  ])
+}
+
+test "a good step or a new exercise forgets the wrong lines before it" {
+  var learner = Pupil()
+  for text in ["x = 8", "x = 9", each("5x + 6 = 41", "x = 7", "SKIP")] {
+    _ = say(edit learner, text)
+  }
+
+  expect say(edit learner, "x = 99").starts_with(not_quite)
+  expect say(edit learner, "HINT").starts_with("Hint: ")
+}
+
 type Shape =
   | number
   | x_term
