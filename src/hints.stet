@@ -1,6 +1,7 @@
 // The next step from a line, for a pupil who's stuck.
 import ./fraction { Fraction }
 import ./linear { Equation, Linear }
+import ./meanings
 import ./sms
 import ./spelling
 import ./working { Line }
@@ -21,19 +22,42 @@ pub data Hint { words: Words, line: Text? }
 
 // `room` is the size of the longest line that can be quoted.
 pub fn next(exercise: Str, last_good: Str, room: Int) -> Hint {
+  // A line that's given has the exercise's solution, and doesn't finish the exercise.
+  claim if result.line is some(text) {
+    working.read_kept_line(text) returns given
+      and working.read_kept_line(exercise) returns start
+      and given.equation.shares_solution_with(start.equation)
+      and not given.is_answer()
+  }
+
+  // It comes of the step that the words name, and can be quoted.
+  claim if result.line is some(text) {
+    (result.words == "start again" and text == exercise)
+      or (sms.fits(text, room) and any step: Step {
+        result.words == step.words()
+          and meanings.follows(
+            step,
+            working.reread(last_good).equation,
+            working.reread(text).equation,
+          )
+      })
+  }
+
+  start = working.reread(exercise)
   if sms.fits(last_good, room) {
     before = working.reread(last_good)
     step = choose_step(before)
     after = step.written_after(before)
     if sms.fits(after, room) and Words.of(step.words()) is some(words) {
-      return Hint(words, read_back(after, step.applied_to(before.equation)))
+      return Hint(words, read_back(after, step.applied_to(before.equation)), start)
     }
   }
 
-  Hint("start again", working.reread(exercise))
+  Hint("start again", start, start)
 }
 
-fn Hint.new(take words: Words, line: Line) -> Hint {
+fn Hint.new(take words: Words, line: Line, exercise: Line) -> Hint {
+  if not line.equation.has_same_solution(exercise.equation) { panic("a step keeps the solution") }
   Hint { words, line: if line.is_answer() { none } else { line.text } }
 }
 
@@ -82,6 +106,10 @@ fn Step.applied_to(self, equation: Equation) -> Equation {
 }
 
 fn Step.applied_to_side(self, side: Linear) -> Linear {
+  claim every same: Linear {
+    if same.has_terms_of(result) { meanings.is_done_to(self, side, same) }
+  }
+
   match self {
     :multiply(factor) => side.times(factor)
     :multiply_out | :simplify => side

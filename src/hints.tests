@@ -1,10 +1,8 @@
 import ./course { QuestionNumber }
 import ./slips { Scaling, Slip }
 
-const exercise = "5x + 6 = 41"
-
 // Returns each step's words and its line, down to the last step, which has only words.
-fn steps_from(start: Str, room: Int = 40) -> List<Text> {
+fn steps_from(start: Str, room: Int = 40, exercise: Str = "5x + 6 = 41") -> List<Text> {
   var steps = List<Text>(), line = copy start
   loop {
     hint = next(exercise, line, room)
@@ -13,8 +11,10 @@ fn steps_from(start: Str, room: Int = 40) -> List<Text> {
   }
 }
 
+fn steps_of(exercise: Str, room: Int = 40) -> List<Text> { steps_from(exercise, room, exercise) }
+
 test "x terms are gathered, then numbers, and the last step has no line" {
-  expect steps_from("9x + 8 = 5x + 36") == [
+  expect steps_of("9x + 8 = 5x + 36") == [
     "take 5x from both sides: 4x + 8 = 36",
     "take 8 from both sides: 4x = 28",
     "divide both sides by 4",
@@ -33,7 +33,7 @@ test "the lower x term is removed, counting its sign, and the sides are never sw
 }
 
 test "brackets are multiplied out in one step, and simplified in the next" {
-  expect steps_from("12 - 2(x - 9) = 24") == [
+  expect steps_of("12 - 2(x - 9) = 24") == [
     "multiply out the brackets: 12 - 2x + 18 = 24",
     "simplify each side: -2x + 30 = 24",
     "take 30 from both sides: -2x = -6",
@@ -43,7 +43,7 @@ test "brackets are multiplied out in one step, and simplified in the next" {
 }
 
 test "a bracket over a whole number is cleared first, left before right" {
-  expect steps_from("(4x - 1)/2 = 28") == [
+  expect steps_of("(4x - 1)/2 = 28") == [
     "multiply both sides by 2: 4x - 1 = 56",
     "add 1 to both sides: 4x = 57",
     "divide both sides by 4",
@@ -106,7 +106,7 @@ test "every exercise reaches its last step without starting again" (
     (course.problem(number), 40),
     (course.practice(slip, scaling, earlier), 30),
   ] {
-    steps = steps_from(start, room)
-    expect steps.size <= 4 and not steps.has(start_again)
+    steps = steps_of(start, room)
+    expect steps.size <= 4 and not steps.any(step => step.starts_with("start again"))
   }
 }

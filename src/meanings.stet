@@ -1,7 +1,8 @@
-// What each slip is, as a teacher would put it. Only claims use this. It calls nothing in slips, so
-// that a mistake there isn't repeated here.
+// What each slip and each hint's step is, as a teacher would put it. Only claims use this. It calls
+// nothing in slips or hints, so that a mistake there isn't repeated here.
 import ./form { Form, whole, xs }
 import ./fraction { Fraction }
+import ./hints
 import ./linear { Equation, Linear }
 import ./ratio { Ratio }
 import ./slips { Diagnosis, Outcome, Scaling, Slip }
@@ -211,4 +212,26 @@ pub spec fn Step.loses_minus(self) -> Bool {
   (names_x_term and @becomes(@left.numbers().minus(@term), @right))
     or (names_x_term and @becomes(@term.negated(), @right.minus(@left.numbers())))
     or ((names_x_term or names_number) and @is_last() and answer.times(a).equals(b.negated()))
+}
+
+// ## The steps that hints name
+
+// Whether doing that to both sides of one line gives the other, with neither side swapped.
+pub spec fn follows(named: hints.Step, before: Equation, after: Equation) -> Bool {
+  is_done_to(named, before.left, after.left) and is_done_to(named, before.right, after.right)
+}
+
+pub spec fn is_done_to(named: hints.Step, before: Linear, after: Linear) -> Bool {
+  opaque
+  (was, now) = (before.exact(), after.exact())
+  match named {
+    :multiply(factor) => now.equals(was.times(factor.exact()))
+    :multiply_out | :simplify => now.equals(was)
+    :take_away(term) => now.equals(was.minus(term.exact()))
+    :add(term) => now.equals(was.plus(term.exact()))
+    :divide(divisor) => any inverse: Fraction {
+      inverse.exact().equals(divisor.exact().reciprocal())
+        and now.equals(was.times(inverse.exact()))
+    }
+  }
 }

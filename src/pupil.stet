@@ -36,6 +36,15 @@ spec fn Work.is_on_track(self) -> Bool {
       and line.equation.shares_solution_with(start.equation))
 }
 
+// Its last good line has that exercise's solution, and still leaves the pupil a step to take.
+pub spec fn Work.is_unfinished_step_of(self, exercise: Exercise) -> Bool {
+  @exercise == exercise
+    and working.read_kept_line(@last_good) returns line
+    and working.read_kept_line(exercise) returns start
+    and line.equation.shares_solution_with(start.equation)
+    and not line.is_answer()
+}
+
 fn Work.mark(self, sent: Line) -> Mark {
   marking.mark(working.reread(@exercise).equation, working.reread(@last_good), sent)
 }
@@ -68,7 +77,7 @@ fn Pupil.next_hint(self) -> Hint {
 }
 
 spec fn Pupil.is_at_place_of(self, other: Pupil) -> Bool {
-  @question == other.question and @problem == other.problem
+  @question == other.question and identical(@problem, other.problem)
 }
 
 spec fn Pupil.is_on_track(self) -> Bool {
@@ -183,6 +192,7 @@ pub fn Pupil.receive(edit self, text: Str) -> Event {
 
   claim if result is :hinted(given) { given == hint and (not work.has_words or hint.line is none) }
   claim if result is :step_taken(words) { words == hint.words and work.has_words }
+  claim if result is :step_taken(_) { @current_work().is_unfinished_step_of(work.exercise) }
 
   // Only the first wrong line from a last good line gets no hint.
   claim if result.mark() is some(:wrong) { (result is :wrong_again(_)) == work.was_wrong }
@@ -217,16 +227,14 @@ pub fn Pupil.receive(edit self, text: Str) -> Event {
     return @obey(command else return :unreadable(reason))
   }
 
-  event = if @practice is some(detour) {
-    @step_in_practice(detour, sent)
-  } else {
-    @step_in_problem(sent)
-  }
-
-  if event is :on_problem(:wrong) | :on_practice(:wrong) { @count_wrong_line(event) } else { event }
+  if @practice is some(detour) { @step_in_practice(detour, sent) } else { @step_in_problem(sent) }
 }
 
 fn Pupil.obey(edit self, command: Command) -> Event {
+  claim (@practice is not none)
+    == (old @practice is not none and result is not :skipped_practice(_))
+  claim if old @practice is not none { @is_at_place_of(old self) }
+
   match command {
     :help => :asked_for_help
     :hint => @give_hint()
@@ -237,6 +245,10 @@ fn Pupil.obey(edit self, command: Command) -> Event {
 
 // The words come first, and then the step, unless it's the last.
 fn Pupil.give_hint(edit self) -> Event {
+  claim if old @practice is not none { @is_at_place_of(old self) }
+  claim (@practice is none) == (old @practice is none)
+  claim result is :hinted(_) | :step_taken(_)
+
   hint = @next_hint()
   work = @current_work()
   if work.has_words and hint.line is some(line) {
@@ -248,17 +260,20 @@ fn Pupil.give_hint(edit self) -> Event {
   :hinted(hint)
 }
 
-// The first keeps its event. Each later one gives the words of a hint.
-fn Pupil.count_wrong_line(edit self, take event: Event) -> Event {
+// Each one after the first on a last good line gets a hint.
+fn Pupil.count_wrong_line(edit self) -> Hint? {
+  claim if old @practice is not none { @is_at_place_of(old self) }
+  claim (@practice is none) == (old @practice is none)
+
   work = @current_work()
   if not work.was_wrong {
     @set_current_work(Work { ..work, was_wrong: true })
-    return event
+    return none
   }
 
   hint = @next_hint()
   @set_current_work(Work { ..work, has_words: true })
-  :wrong_again(hint)
+  hint
 }
 
 fn Pupil.skip(edit self) -> Event {
@@ -273,6 +288,8 @@ fn Pupil.skip(edit self) -> Event {
 }
 
 fn Pupil.step_in_problem(edit self, sent: Line) -> Event {
+  claim if old @practice is none and @practice is not none { @is_at_place_of(old self) }
+
   mark = @problem.mark(sent)
   match mark {
     :solved => @move_on()
@@ -281,7 +298,8 @@ fn Pupil.step_in_problem(edit self, sent: Line) -> Event {
       @practice = Work(course.practice(diagnosis.slip, diagnosis.scaling, @detours))
       @detours += 1
     }
-    :always_true | :wrong => {}
+    :wrong => if @count_wrong_line() is some(hint) { return :wrong_again(hint) }
+    :always_true => {}
   }
 
   :on_problem(mark)
@@ -289,12 +307,15 @@ fn Pupil.step_in_problem(edit self, sent: Line) -> Event {
 
 // A slip here starts no second detour, so a pupil is never more than one away from their problem.
 fn Pupil.step_in_practice(edit self, work: Work, sent: Line) -> Event {
+  claim if old @practice is not none { @is_at_place_of(old self) }
+
   mark = work.mark(sent)
   match mark {
     :solved => @practice = none
     :good_step => @practice = work.going_on_from(sent.text)
     :wrong if @problem.mark(sent) is :good_step | :solved => return :too_soon
-    :always_true | :slipped(_) | :wrong => {}
+    :wrong => if @count_wrong_line() is some(hint) { return :wrong_again(hint) }
+    :always_true | :slipped(_) => {}
   }
 
   :on_practice(mark)

@@ -27,11 +27,15 @@ pub fn reply(text: Str, event: Event, learner: Pupil) -> Message {
   claim result.starts_with("Good.") == (event.mark() is some(:good_step))
   claim result.starts_with("Correct!") == (event.mark() is some(:solved))
   claim result.starts_with("Check ") == (event.mark() is some(:slipped(_)))
+  claim result.starts_with("So we ") == (event is :step_taken(_))
   claim match event {
     :on_problem(:slipped(diagnosis)) =>
       result.starts_with(explain(diagnosis, learner.problem, text))
     :on_practice(:slipped(diagnosis)) =>
       result.starts_with(explain(diagnosis, learner.current_work(), text))
+    :hinted(hint) => result.starts_with("Hint: {hint.words}. ")
+    :wrong_again(hint) => result.starts_with("Not quite. Hint: {hint.words}. ")
+    :step_taken(words) => result.starts_with("So we {words}. ")
     :skipped_problem(answer) | :skipped_practice(answer) =>
       result.starts_with("Skipped. {answer.exercise} gives x = {answer.solution}. ")
     else => true

@@ -57,6 +57,13 @@ fn respond(take row: Pupil?, text: Str) -> (Pupil, Message) {
     result.0.current_work().last_good == notation.respell(text)
   }
 
+  // A step that's taken for a pupil leaves them on the same exercise, with its solution still to
+  // find.
+  claim if result.1.starts_with("So we ") {
+    old row is some(was)
+      and result.0.current_work().is_unfinished_step_of(was.current_work().exercise)
+  }
+
   // A slip that a reply names gives the line that was sent. Its term is looked for in that text and
   // in the last good line of the exercise that the pupil was on.
   claim if old row is some(was) and result.1.starts_with("Check ") {
