@@ -80,6 +80,15 @@ spec fn Pupil.is_at_place_of(self, other: Pupil) -> Bool {
   @question == other.question and identical(@problem, other.problem)
 }
 
+// Its current work is now that, and all the rest is as it was.
+spec fn Pupil.has_only_changed_to(self, work: Work, was: Pupil) -> Bool {
+  if was.practice is none {
+    identical(self, Pupil { ..was, problem: work })
+  } else {
+    identical(self, Pupil { ..was, practice: work })
+  }
+}
+
 spec fn Pupil.is_on_track(self) -> Bool {
   @problem.is_on_track() and if @practice is some(detour) { detour.is_on_track() }
 }
@@ -231,10 +240,6 @@ pub fn Pupil.receive(edit self, text: Str) -> Event {
 }
 
 fn Pupil.obey(edit self, command: Command) -> Event {
-  claim (@practice is not none)
-    == (old @practice is not none and result is not :skipped_practice(_))
-  claim if old @practice is not none { @is_at_place_of(old self) }
-
   match command {
     :help => :asked_for_help
     :hint => @give_hint()
@@ -245,9 +250,16 @@ fn Pupil.obey(edit self, command: Command) -> Event {
 
 // The words come first, and then the step, unless it's the last.
 fn Pupil.give_hint(edit self) -> Event {
-  claim if old @practice is not none { @is_at_place_of(old self) }
-  claim (@practice is none) == (old @practice is none)
-  claim result is :hinted(_) | :step_taken(_)
+  spec was = (old self).current_work()
+  spec next = (old self).next_hint()
+  claim if was.has_words and next.line is some(line) {
+    identical(result, :step_taken(next.words))
+      and @has_only_changed_to(was.going_on_from(line), old self)
+      and @current_work().is_unfinished_step_of(was.exercise)
+  } else {
+    identical(result, :hinted(next))
+      and @has_only_changed_to(Work { ..was, has_words: true }, old self)
+  }
 
   hint = @next_hint()
   work = @current_work()
@@ -262,8 +274,13 @@ fn Pupil.give_hint(edit self) -> Event {
 
 // Each one after the first on a last good line gets a hint.
 fn Pupil.count_wrong_line(edit self) -> Hint? {
-  claim if old @practice is not none { @is_at_place_of(old self) }
-  claim (@practice is none) == (old @practice is none)
+  spec was = (old self).current_work()
+  claim if was.was_wrong {
+    identical(result, some((old self).next_hint()))
+      and @has_only_changed_to(Work { ..was, has_words: true }, old self)
+  } else {
+    result is none and @has_only_changed_to(Work { ..was, was_wrong: true }, old self)
+  }
 
   work = @current_work()
   if not work.was_wrong {
@@ -288,8 +305,6 @@ fn Pupil.skip(edit self) -> Event {
 }
 
 fn Pupil.step_in_problem(edit self, sent: Line) -> Event {
-  claim if old @practice is none and @practice is not none { @is_at_place_of(old self) }
-
   mark = @problem.mark(sent)
   match mark {
     :solved => @move_on()
@@ -307,8 +322,6 @@ fn Pupil.step_in_problem(edit self, sent: Line) -> Event {
 
 // A slip here starts no second detour, so a pupil is never more than one away from their problem.
 fn Pupil.step_in_practice(edit self, work: Work, sent: Line) -> Event {
-  claim if old @practice is not none { @is_at_place_of(old self) }
-
   mark = work.mark(sent)
   match mark {
     :solved => @practice = none
