@@ -1,7 +1,7 @@
 # Notes
 
 ## Open questions
-- **Is a whole number that's written as a decimal already simple?** A decimal may stand "in place of a fraction", and 35 isn't one. So `5x = 35.0` gets "simplify each side", and `(x + 1)/2.0` isn't a bracket over a whole number. `x = 7.0` still finishes a problem.
+- **How should a check in decimals write a side whose decimal never ends?** It can't be rounded (rule 2), so that side alone is a fraction, and the pupil's number stays a decimal. `x = 0.5` in `x/3 = 4` gets "put x = 0.5 in x/3 = 4. The left is 1/6, but the right is 4. Don't round."
 
 ## Rules that must always hold
 1. If my line can be read, and is a linear equation with the same solution, it's accepted, whatever method I used. No other line is.
@@ -15,6 +15,8 @@
 9. Any term that I'm told to check is one that I can find in my last good line or my text.
 10. A line that a hint gives me has my exercise's solution, and follows from my last good line by the step that its words name.
 11. From any line, repeating HINT brings me to the last step, and never takes it for me.
+12. A check that I'm shown puts my own number into the exercise that I'm on.
+13. Showing a check changes nothing about how my line is marked, where I go on from, or when I get a hint.
 
 ## Other rules
 - Pupils don't connect themselves. An SMS gateway signs in with its token and relays their texts, each on a line with its phone number.
@@ -56,9 +58,16 @@
   7. Divide both sides by the number that multiplies x.
 - Every step but the second simplifies both sides, and none swaps them. A simplified side has its x term and then its number, in lowest terms, with no zero unless the side is 0. The step's words write terms that way too.
 - A side is already simple if it differs from that only in spaces, in the order of its terms, or by a decimal or a mixed number in place of a fraction. A mixed number has to be in lowest terms. So `6 - 0.5x` and `2 1/2x` are simple, but `1/2x`, `5*x`, `+5x`, `x + -6` and `2 2/4` aren't.
+- A whole number that's written as a decimal isn't already simple. So `5x = 35.0` gets "simplify each side", and `(x + 1)/2.0` isn't a bracket over a whole number. `x = 7.0` still finishes a problem.
 - A bracket holds x if x is written in it, even as in `2(x)` or `(x - x)`.
 - In the second step, a term that comes to 0 is left out. The other terms keep their spelling, and get a space on each side of the signs between them. One that would be read another way if it were sent back, such as a saved `8 / 4/2`, loses its spaces.
 - The step is "start again" if the last good line or the new one is too long to quote, or the words are over 50 characters. A line can be quoted in 40 characters, or 30 in practice. The exercise then becomes the last good line, but only once the pupil has had those words and sent HINT (rule 6).
 - The first HINT gives the words, and the next takes the step. A step that would finish the exercise is never taken.
 - Each "Not quite" after the first on a last good line gives what a first HINT would, and counts as giving the words. No other reply counts toward that.
 - Whether the words were given, and whether there's been a "Not quite", start afresh with each good step (even the same line again), step taken or new exercise, and at no other time. Practice has its own. Both survive a restart, and a pupil who was saved before there were hints has neither.
+
+### Checks
+- The first "Not quite" on a last good line shows a check, if the line has the form of a finished answer. The check puts the pupil's number into the problem or the practice as it was set, and gives both sides. It doesn't count as giving a hint's words.
+- Its three numbers are in lowest terms, as SKIP writes them.
+- If the pupil wrote a decimal that isn't whole, each is an exact decimal if it has one, with a digit before the point and no trailing zeros. "Don't round." follows.
+- A check is shown only if it fits in one message with the usual prompt (rule 5). One that's too long in decimals is tried in fractions, still with "Don't round.". If it doesn't fit either way, the reply is "Not quite: that changes the answer." and the rest, as for any other line.
