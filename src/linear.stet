@@ -34,6 +34,8 @@ pub fn Linear.has_x(self) -> Bool { not @coefficient.is_zero() }
 
 pub fn Linear.is_zero(self) -> Bool { @coefficient.is_zero() and @constant.is_zero() }
 
+pub fn Linear.value_at(self, x: Fraction) -> Fraction { @coefficient.times(x).plus(@constant) }
+
 pub fn Linear.x_part(self) -> Linear {
   claim result.exact() == @exact().x_terms()
 

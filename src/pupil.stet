@@ -1,5 +1,6 @@
 // Where one pupil has got to, and how each of their texts moves them on.
 import server/store
+import ./checks { Check }
 import ./course { Answer, Exercise, QuestionNumber }
 import ./hints { Hint, Words }
 import ./marking { Mark }
@@ -108,13 +109,14 @@ pub type Event =
   | unreadable(Unreadable)
   | on_problem(Mark)
   | on_practice(Mark)
-  | wrong_again(Hint)  // any wrong line after the first from one last good line
-  | too_soon           // a good line for the problem, sent during practice
+  | wrong_answer(Check)  // the first wrong line from a last good line, if it has an answer's form
+  | wrong_again(Hint)    // any wrong line after the first from one last good line
+  | too_soon             // a good line for the problem, sent during practice
 
 pub spec fn Event.mark(self) -> Mark? {
   match self {
     :on_problem(mark) | :on_practice(mark) => mark
-    :wrong_again(_) => :wrong
+    :wrong_answer(_) | :wrong_again(_) => :wrong
     else => none
   }
 }
@@ -148,9 +150,9 @@ pub fn Pupil.receive(edit self, text: Str) -> Event {
 
   claim if working.read_line(text) returns _ {
     if old @practice is none {
-      result is :on_problem(_) | :wrong_again(_)
+      result is :on_problem(_) | :wrong_answer(_) | :wrong_again(_)
     } else {
-      result is :on_practice(_) | :wrong_again(_) | :too_soon
+      result is :on_practice(_) | :wrong_answer(_) | :wrong_again(_) | :too_soon
     }
   }
 
@@ -217,7 +219,7 @@ pub fn Pupil.receive(edit self, text: Str) -> Event {
       and @current_work() == Work { exercise: work.exercise, last_good: line }
     :hinted(_) | :wrong_again(_) => @question == old @question
       and @current_work() == Work { ..work, has_words: true }
-    :on_problem(:wrong) | :on_practice(:wrong) => @question == old @question
+    :on_problem(:wrong) | :on_practice(:wrong) | :wrong_answer(_) => @question == old @question
       and @current_work() == Work { ..work, was_wrong: true }
     :on_problem(:solved) | :skipped_problem(_) =>
       @question == old @question + 1 and @problem.is_start_of(course.problem(@question))
@@ -272,25 +274,27 @@ fn Pupil.give_hint(edit self) -> Event {
   :hinted(hint)
 }
 
-// Each one after the first on a last good line gets a hint.
-fn Pupil.count_wrong_line(edit self) -> Hint? {
+// Returns the help that the line gets. The first on a last good line gets a check if it's an
+// answer, and each later one gets a hint.
+fn Pupil.count_wrong_line(edit self, sent: Line) -> Event? {
   spec was = (old self).current_work()
   claim if was.was_wrong {
-    identical(result, some((old self).next_hint()))
+    identical(result, some(:wrong_again((old self).next_hint())))
       and @has_only_changed_to(Work { ..was, has_words: true }, old self)
   } else {
-    result is none and @has_only_changed_to(Work { ..was, was_wrong: true }, old self)
+    identical(result, checks.put_in(was.exercise, sent).map(check => Event.wrong_answer(check)))
+      and @has_only_changed_to(Work { ..was, was_wrong: true }, old self)
   }
 
   work = @current_work()
   if not work.was_wrong {
     @set_current_work(Work { ..work, was_wrong: true })
-    return none
+    return :wrong_answer(try checks.put_in(work.exercise, sent))
   }
 
   hint = @next_hint()
   @set_current_work(Work { ..work, has_words: true })
-  hint
+  :wrong_again(hint)
 }
 
 fn Pupil.skip(edit self) -> Event {
@@ -313,7 +317,7 @@ fn Pupil.step_in_problem(edit self, sent: Line) -> Event {
       @practice = Work(course.practice(diagnosis.slip, diagnosis.scaling, @detours))
       @detours += 1
     }
-    :wrong => if @count_wrong_line() is some(hint) { return :wrong_again(hint) }
+    :wrong => if @count_wrong_line(sent) is some(help) { return help }
     :always_true => {}
   }
 
@@ -327,7 +331,7 @@ fn Pupil.step_in_practice(edit self, work: Work, sent: Line) -> Event {
     :solved => @practice = none
     :good_step => @practice = work.going_on_from(sent.text)
     :wrong if @problem.mark(sent) is :good_step | :solved => return :too_soon
-    :wrong => if @count_wrong_line() is some(hint) { return :wrong_again(hint) }
+    :wrong => if @count_wrong_line(sent) is some(help) { return help }
     :always_true | :slipped(_) => {}
   }
 

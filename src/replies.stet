@@ -2,6 +2,7 @@
 // The parts have sizes that add up to one message, so nothing is ever cut short.
 must only panic explicitly
 
+import ./checks { Check }
 import ./course { Answer }
 import ./hints { Hint }
 import ./notation { Unreadable }
@@ -11,6 +12,8 @@ import ./sms { Message }
 
 type Remark = Text where sms.fits(it, 106)
 type Prompt = Text where sms.fits(it, 52)
+
+const changes_answer = "Not quite: that changes the answer. Check your arithmetic, and don't round."
 
 // Whether the text ends with the last good line, or with the exercise if that's too long to quote.
 pub spec fn ends_at(text: Str, lead: Str, work: Work, room: Int) -> Bool {
@@ -79,8 +82,8 @@ pub fn reply(text: Str, event: Event, learner: Pupil) -> Message {
     :on_problem(:good_step) | :on_practice(:good_step) => "Good. {go_on}"
     :on_problem(:always_true) | :on_practice(:always_true) =>
       "That's true whatever x is, so it doesn't help to find x. {go_on}"
-    :on_problem(:wrong) | :on_practice(:wrong) =>
-      "Not quite: that changes the answer. Check your arithmetic, and don't round. {go_on}"
+    :on_problem(:wrong) | :on_practice(:wrong) => "{changes_answer} {go_on}"
+    :wrong_answer(check) => show(check, go_on) else "{changes_answer} {go_on}"
     :wrong_again(hint) => "Not quite. {offer(hint)} {go_on}"
     :too_soon => "That's good for Q{learner.question}, so send it again after this. {go_on}"
     :unreadable(reason) => "{how_to_rewrite(reason)} {go_on}"
@@ -95,6 +98,13 @@ fn offer(hint: Hint) -> Text {
 }
 
 fn give(answer: Answer) -> Text { "{answer.exercise} gives x = {answer.solution}." }
+
+// This is none if the check's numbers are too long to leave room for the prompt.
+fn show(check: Check, go_on: Str) -> Message? { Message.of("Not quite: {work_out(check)} {go_on}") }
+
+fn work_out(check: Check) -> Text {
+  "put x = {check.x} in {check.exercise}. The left is {check.left}, but the right is {check.right}."
+}
 
 // A line that's too long to quote gives way to its exercise.
 fn resume(learner: Pupil) -> Prompt {

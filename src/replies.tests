@@ -17,7 +17,7 @@ test "a line that isn't accepted leaves the pupil at their last good one" {
   var learner = Pupil()
   _ = say(edit learner, "5x = 35")
   expect say(edit learner, "x = 8")
-    == "Not quite: that changes the answer. Check your arithmetic, and don't round. Go on from: 5x = 35"
+    == "Not quite: put x = 8 in 5x + 6 = 41. The left is 46, but the right is 41. Go on from: 5x = 35"
   expect say(edit learner, "35 = 35")
     == "That's true whatever x is, so it doesn't help to find x. Go on from: 5x = 35"
   expect say(edit learner, "7")
@@ -384,10 +384,11 @@ test "in practice, a hint works from a line of up to 30 characters, or starts th
 }
 
 const not_quite = "Not quite: that changes the answer. Check your arithmetic, and don't round."
+const check_of_8 = "Not quite: put x = 8 in 5x + 6 = 41. The left is 46, but the right is 41."
 
 test "each wrong line after the first gets a hint, which counts as giving the words" {
   var learner = Pupil()
-  expect say(edit learner, "x = 8") == "{not_quite} Go on from: 5x + 6 = 41"
+  expect say(edit learner, "x = 8") == "{check_of_8} Go on from: 5x + 6 = 41"
 
   before = copy learner
   for text in ["sijui", "HELP"] { expect say(edit learner, text).contains("HINT") }
@@ -400,7 +401,7 @@ test "each wrong line after the first gets a hint, which counts as giving the wo
     ("x = 9", hinted),
     ("x = 10", hinted),
     ("HINT", "So we take 6 from both sides. Go on from: 5x = 35"),
-    ("x = 8", "{not_quite} Go on from: 5x = 35"),
+    ("x = 8", "{check_of_8} Go on from: 5x = 35"),
     (
       "x = 9",
       "Not quite. Hint: divide both sides by 5. The last step is yours. Go on from: 5x = 35",
@@ -421,7 +422,8 @@ test "a first wrong line neither gives the words nor forgets them" {
   (first, next) = each(("REPEAT", "Hint: take 6"), ("HINT", "So we take 6"))
   var learner = Pupil()
   _ = say(edit learner, first)
-  expect say(edit learner, "x = 8").starts_with(not_quite)
+  (line, remark) = each(("x = 8", check_of_8), ("x = 40/5", not_quite))
+  expect say(edit learner, line).starts_with(remark)
   expect say(edit learner, "HINT").starts_with(next)
 }
 
@@ -429,7 +431,10 @@ test "practice counts its own wrong lines, and not one that's good for the probl
   var learner = Pupil()
   for text in ["x = 8", "5x = 47", "x = 7", "x = 5 + 1"] { _ = say(edit learner, text) }
   expect_replies(edit learner, [
-    ("x = 99", "{not_quite} Practice, go on from: x + 1 = 5"),
+    (
+      "x = 99",
+      "Not quite: put x = 99 in x + 1 = 5. The left is 100, but the right is 5. Practice, go on from: x + 1 = 5",
+    ),
     ("x = 7", "That's good for Q1, so send it again after this. Practice, go on from: x + 1 = 5"),
     (
       "x = 99",
@@ -444,8 +449,79 @@ test "a good step or a new exercise forgets the wrong lines before it" {
     _ = say(edit learner, text)
   }
 
-  expect say(edit learner, "x = 99").starts_with(not_quite)
+  (line, remark) = each(("x = 99", "Not quite: put x = 99 in "), ("x = 198/2", not_quite))
+  expect say(edit learner, line).starts_with(remark)
   expect say(edit learner, "HINT").starts_with("Hint: ")
+}
+
+test "a wrong answer is put into the exercise as it was set, and the next gets the hint" {
+  var learner = Pupil()
+  expect_replies(edit learner, [
+    ("5x = 35", "Good. Go on from: 5x = 35"),
+    ("x = 8", "{check_of_8} Go on from: 5x = 35"),
+    (
+      "x = 9",
+      "Not quite. Hint: divide both sides by 5. The last step is yours. Go on from: 5x = 35",
+    ),
+    ("x = 7", "Correct! Q2: 5x + 2 = 12"),
+  ])
+}
+
+test "a check works out both sides, from an answer either way round, and gives no hint's words" {
+  go_on = "Go on from: 9x + 8 = 5x + 36"
+  var learner = at_question(7)
+  expect say(edit learner, each("-2 = x", "x = -2"))
+    == "Not quite: put x = -2 in 9x + 8 = 5x + 36. The left is -10, but the right is 26. {go_on}"
+  expect say(edit learner, "HINT")
+    == "Hint: take 5x from both sides. Send HINT to see it done. {go_on}"
+}
+
+test "a check's numbers are in lowest terms" {
+  expect last_reply(15, [each("x = 14 1/3", "x = 43/3", "x = 43.0/3.")])
+    == "Not quite: put x = 43/3 in (4x - 1)/2 = 28. The left is 169/6, but the right is 28. Go on from: (4x - 1)/2 = 28"
+  expect last_reply(5, ["x = 21"])
+    == "Not quite: put x = 21 in x/5 + 6 = 10. The left is 51/5, but the right is 10. Go on from: x/5 + 6 = 10"
+  expect last_reply(1, [each("x = 8.0", "X=+08.", "(8) = x")])
+    == "{check_of_8} Go on from: 5x + 6 = 41"
+  expect last_reply(1, ["x = -0"])
+    .starts_with("Not quite: put x = 0 in 5x + 6 = 41. The left is 6,")
+}
+
+test "a check is of the practice while there is one, and then of the problem" {
+  go_on = "Practice, go on from: x + 1 = 5"
+  var learner = Pupil()
+  expect say(edit learner, "5x = 41 + 6").ends_with("Practice first: x + 1 = 5")
+  expect_replies(edit learner, [
+    ("x = 7", "That's good for Q1, so send it again after this. {go_on}"),
+    ("x = 9", "Not quite: put x = 9 in x + 1 = 5. The left is 10, but the right is 5. {go_on}"),
+    ("x = 4", "Correct! Back to Q1. Go on from: 5x + 6 = 41"),
+    ("x = 8", "{check_of_8} Go on from: 5x + 6 = 41"),
+  ])
+}
+
+test "there's no check of an unfinished answer, a second wrong line or a slip" {
+  go_on = "Go on from: 5x + 6 = 41"
+  var learner = Pupil()
+  expect_replies(edit learner, [
+    ("x = 40/5", "{not_quite} {go_on}"),
+    ("x = 8", "Not quite. Hint: take 6 from both sides. Send HINT to see it done. {go_on}"),
+    ("5x = 35", "Good. Go on from: 5x = 35"),
+    (
+      "x = 30",
+      "Check the 5x: x is multiplied by a number. Divide to undo that. Practice first: 3x = 12",
+    ),
+  ])
+}
+
+test "a check is left out just if it won't fit with the prompt, and the line still counts" {
+  x = 1_000_000_000_000_000_000
+  shown = "Not quite: put x = {x} in 5x + 6 = 41. The left is {5 * x + 6}, but the right is 41."
+  (size, remark) = each((160, shown[..]), (161, not_quite))
+  line = "5x = 35.".pad_end(size - "{shown} Go on from: ".size, '0')
+  var learner = Pupil()
+  _ = say(edit learner, line)
+  expect say(edit learner, "x = {x}") == "{remark} Go on from: {line}"
+  expect say(edit learner, "x = 8").starts_with("Not quite. Hint: ")
 }
 
 type Shape =
