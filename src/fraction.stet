@@ -123,6 +123,20 @@ pub fn Fraction.is_larger_than_unit(self) -> Bool {
   @numerator.abs().compare(@denominator) > 0
 }
 
+// Writes it exactly, as in "-0.25" or "4". This is none if its digits would never end.
+pub fn Fraction.as_decimal(self) -> Text? {
+  // Each place clears a 2 and a 5 from the denominator, which has fewer of either than it has bits.
+  places = Size(@denominator.magnitude.bit_length())
+  scaled = @numerator.magnitude.mul(big.Nat.from_u64(10).pow(places))
+  division = scaled.div_rem(@denominator.magnitude) else panic("a denominator isn't 0")
+  if not division.remainder.is_zero() { return none }
+
+  digits = division.quotient.decimal().pad_start(places + 1, '0')
+  point = digits.size - places
+  sign = if @is_negative() { "-" } else { "" }
+  "{sign}{digits[..point]}.{digits[point..]}".without_trailing_zeros()
+}
+
 // It's shown in lowest terms, as in "-5/2" or "4".
 pub Fraction is Shown {
   fn text(self) -> Text {

@@ -4,6 +4,7 @@ must only panic explicitly
 
 import ./checks { Check }
 import ./course { Answer }
+import ./fraction { Fraction }
 import ./hints { Hint }
 import ./notation { Unreadable }
 import ./pupil { Event, Pupil, Work }
@@ -100,10 +101,25 @@ fn offer(hint: Hint) -> Text {
 fn give(answer: Answer) -> Text { "{answer.exercise} gives x = {answer.solution}." }
 
 // This is none if the check's numbers are too long to leave room for the prompt.
-fn show(check: Check, go_on: Str) -> Message? { Message.of("Not quite: {work_out(check)} {go_on}") }
+fn show(check: Check, go_on: Str) -> Message? {
+  if not check.is_decimal {
+    return Message.of("Not quite: {work_out(check, :fractions)} {go_on}")
+  }
 
-fn work_out(check: Check) -> Text {
-  "put x = {check.x} in {check.exercise}. The left is {check.left}, but the right is {check.right}."
+  Message.of("Not quite: {work_out(check, :decimals)} Don't round. {go_on}")
+    else Message.of("Not quite: {work_out(check, :fractions)} Don't round. {go_on}")
+}
+
+fn work_out(check: Check, style: Style) -> Text {
+  (x, left, right) = (style.write(check.x), style.write(check.left), style.write(check.right))
+  "put x = {x} in {check.exercise}. The left is {left}, but the right is {right}."
+}
+
+type Style = fractions | decimals
+
+// A number whose decimal never ends stays a fraction, since nothing is rounded.
+fn Style.write(self, number: Fraction) -> Text {
+  if self is :decimals and number.as_decimal() is some(decimal) { decimal } else { "{number}" }
 }
 
 // A line that's too long to quote gives way to its exercise.

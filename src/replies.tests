@@ -524,6 +524,35 @@ test "a check is left out just if it won't fit with the prompt, and the line sti
   expect say(edit learner, "x = 8").starts_with("Not quite. Hint: ")
 }
 
+test "a decimal that isn't whole is checked in decimals" {
+  expect last_reply(16, ["3x = 55", "x = 18.33"])
+    == "Not quite: put x = 18.33 in (3x - 1)/2 = 27. The left is 26.995, but the right is 27. Don't round. Go on from: 3x = 55"
+  expect last_reply(11, ["x = .90"])
+    == "Not quite: put x = 0.9 in 3 - 3x = 12. The left is 0.3, but the right is 12. Don't round. Go on from: 3 - 3x = 12"
+  expect last_reply(7, [each("-.9 = x", "x = −(0.9).")])
+    == "Not quite: put x = -0.9 in 9x + 8 = 5x + 36. The left is -0.1, but the right is 31.5. Don't round. Go on from: 9x + 8 = 5x + 36"
+}
+
+test "all of a calculator's digits are kept" {
+  expect last_reply(16, ["x = 18.333333333333333"])
+    == "Not quite: put x = 18.333333333333333 in (3x - 1)/2 = 27. The left is 26.9999999999999995, but the right is 27. Don't round. Go on from: (3x - 1)/2 = 27"
+}
+
+test "a side stays a fraction if its decimal never ends" {
+  (x, left) = each(("0.5", "1/6"), ("0.6", "0.2"))
+  var learner = at_question(15)
+  _ = say(edit learner, "4x - 1 = 28")
+  expect say(edit learner, "x = {x}")
+    == "Not quite: put x = {x} in x/3 = 4. The left is {left}, but the right is 4. Don't round. Practice, go on from: x/3 = 4"
+}
+
+test "a check that's too long in decimals is given in fractions, or else left out" {
+  go_on = "Go on from: 5x + 6 = 41"
+  expect last_reply(1, ["x = 0.0000000298023223876953125"])
+    == "Not quite: put x = 1/33554432 in 5x + 6 = 41. The left is 201326597/33554432, but the right is 41. Don't round. {go_on}"
+  expect last_reply(1, ["x = 6.{"9".repeat(each(25, 994))}"]) == "{not_quite} {go_on}"
+}
+
 type Shape =
   | number
   | x_term

@@ -88,3 +88,10 @@ fn is_simplified_magnitude(expression: Expression) -> Bool {
 fn is_simplified_fraction(top: Fraction, bottom: Fraction) -> Bool {
   bottom.reciprocal() is some(inverse) and "{top.times(inverse)}" == "{top}/{bottom}"
 }
+
+// Whether a side is just a decimal that isn't whole, such as -2.5, but not 2.0 or 2 1/2.
+pub fn Line.has_decimal_side(self) -> Bool { is_decimal(@left) or is_decimal(@right) }
+
+fn is_decimal(expression: Expression) -> Bool {
+  expression is :number(value) | :negated(:number(value)) and not value.is_whole()
+}
