@@ -1,7 +1,8 @@
 #!/usr/bin/env python3
 """Runs the built server with a class of pupils, the heaviest lines, a kill and a shutdown.
 
-Marks and hints are compared with Python's own fractions. The test runner sets PROGRAM and PORT.
+Marks, hints and checks are compared with Python's own fractions. The test runner sets PROGRAM
+and PORT.
 """
 import os
 import random
@@ -13,6 +14,7 @@ import time
 from collections import Counter, namedtuple
 from concurrent.futures import ThreadPoolExecutor
 from contextlib import contextmanager
+from decimal import Context, Decimal
 from fractions import Fraction
 
 PORT = int(os.environ["PORT"])
@@ -323,6 +325,71 @@ def follow_hints(number):
             assert pupil.say("hint") == f"Hint: {words}. The last step is yours. {go_on}", line
 
 
+NO_CHECK = "Not quite: that changes the answer. Check your arithmetic, and don't round."
+CHECKS_SEEN = []
+
+
+def decimal_if_exact(number):
+    decimal = Context(prec=200).divide(Decimal(number.numerator), Decimal(number.denominator))
+    return f"{decimal:f}" if Fraction(decimal) == number else str(number)
+
+
+def model_check(exercise, x, is_decimal, go_on):
+    left, right = (value(side, x) for side in exercise.split("="))
+    advice = "Don't round. " if is_decimal else ""
+    for write in [decimal_if_exact, str] if is_decimal else [str]:
+        reply = (f"Not quite: put x = {write(x)} in {exercise}. "
+                 f"The left is {write(left)}, but the right is {write(right)}. {advice}{go_on}")
+        if len(reply) <= 160:
+            return reply
+    return f"{NO_CHECK} {go_on}"
+
+
+def draw_answer(rng):
+    """Returns a number in its simplest form, as a text and as a value."""
+    whole, places = rng.randrange(10 ** rng.choice([0, 1, 2, 30])), rng.choice([1, 2, 8, 17, 22])
+    part = Fraction(rng.randrange(1, 12), 12)
+    decimal = f"{whole or ''}.{rng.randrange(10**places):0{places}}"
+    text, number = rng.choice([
+        (f"{whole}", Fraction(whole)),
+        (f"{whole + part}", whole + part),
+        (f"{whole} {part}", whole + part),
+        *[(decimal, Fraction(decimal))] * 3,
+    ])
+    return rng.choice([(text, number), (rng.choice(MINUS) + text, -number)])
+
+
+def send_wrong_answers(pupil, rng, exercise):
+    for _ in range(12):
+        last_good = f"{exercise} + {'0' * rng.randrange(1, 30)}"  # This varies the prompt's size.
+        go_on = pupil.say(last_good).removeprefix("Good. ")
+        text, x = draw_answer(rng)
+        if x == solution(exercise):
+            continue
+        reply = pupil.say(rng.choice([f"x = {text}", f"{text}=X."]))
+        if "Practice first: " in reply:  # An answer may happen to be a known slip.
+            skip_practice(pupil, reply)
+        elif not reply.startswith(("Check ", "That's good for Q")):
+            is_decimal = "." in text and x.denominator > 1
+            assert reply == model_check(exercise, x, is_decimal, go_on), (text, reply)
+            assert pupil.say(f"x = {text}").startswith("Not quite. Hint: "), text
+            CHECKS_SEEN.append(reply)
+
+
+def check_answers(number):
+    """Sends wrong answers to each problem, and to a practice. Each check must be the model's."""
+    rng, pupil = random.Random(number), Pupil(number)
+    reply = pupil.say("hi")
+    for question in range(1, 17):
+        problem = reply.split(f"Q{question}: ")[1]
+        send_wrong_answers(pupil, rng, problem)
+        left, right = problem.split(" = ")
+        reply = pupil.say(f"({left}){rng.choice('*/')}7 = {right}")
+        send_wrong_answers(pupil, rng, reply.split("Practice first: ")[1])
+        skip_practice(pupil, reply)
+        reply = pupil.say("skip")
+
+
 def send_heaviest_lines():
     """Each has Q1's solution and nearly 1,000 bytes. A wrong line then tries every slip on it."""
     pupil = Pupil(100)
@@ -353,6 +420,11 @@ def send_heaviest_lines():
         if start.startswith("Check"):
             skip_practice(pupil, reply)
     assert pupil.say(" " * (longest_text - 1) + "?").startswith("Hint: start again.")
+    for answer in ["9" * 998, "." + "3" * 997, f"{3**1040}/{2**1660}"]:
+        assert pupil.say("5x = 35").startswith("Good.")
+        began = time.monotonic()
+        assert pupil.say(f"x={answer}".ljust(longest_text)) == f"{NO_CHECK} Go on from: 5x = 35"
+        print(f"x={answer[:10]}... {time.monotonic() - began:.3f} s")
     assert pupil.say("·" * (longest_text // 2)).startswith("That's too long")
     assert pupil.say("x" * longest_text).startswith("That's too long")
     assert pupil.say("x " * (longest_text // 2)).startswith("That's too long")
@@ -363,7 +435,10 @@ with running_server():
     with ThreadPoolExecutor(20) as pool:
         list(pool.map(work_through_course, range(20)))
         list(pool.map(follow_hints, range(300, 320)))
+        list(pool.map(check_answers, range(400, 410)))
     check_variety()
+    for form in [NO_CHECK, r"x = -\d+/", r"= -0\.\d", r"\d/\d+, .*Don't round", "^.{160}$"]:
+        assert sum(bool(re.search(form, reply)) for reply in CHECKS_SEEN) >= 10, form
     assert len(STEPS_SEEN) == 7 and min(STEPS_SEEN.values()) >= 10, STEPS_SEEN
     send_heaviest_lines()
 
