@@ -209,6 +209,15 @@ pub fn Pupil.receive(edit self, text: Str) -> Event {
   claim if result.mark() is some(:wrong) { (result is :wrong_again(_)) == work.was_wrong }
   claim if result is :wrong_again(given) { given == hint }
 
+  // That first one gets a check if it's an answer, and it's put into the exercise as it was set.
+  claim if working.read_line(text) returns sent and result.mark() is some(:wrong) {
+    (result is :wrong_answer(_)) == (not work.was_wrong and sent.is_answer())
+  }
+
+  claim if working.read_line(text) returns sent and result is :wrong_answer(check) {
+    check.is_of(work.exercise, sent)
+  }
+
   // A good step or a step taken becomes the last good line, and a new exercise starts from its
   // first line. Only those three forget the help that's been given.
   claim match result {
@@ -281,9 +290,12 @@ fn Pupil.count_wrong_line(edit self, sent: Line) -> Event? {
   claim if was.was_wrong {
     identical(result, some(:wrong_again((old self).next_hint())))
       and @has_only_changed_to(Work { ..was, has_words: true }, old self)
-  } else {
-    identical(result, checks.put_in(was.exercise, sent).map(check => Event.wrong_answer(check)))
+  } else if sent.is_answer() {
+    result is some(:wrong_answer(check))
+      and check.is_of(was.exercise, sent)
       and @has_only_changed_to(Work { ..was, was_wrong: true }, old self)
+  } else {
+    result is none and @has_only_changed_to(Work { ..was, was_wrong: true }, old self)
   }
 
   work = @current_work()
@@ -339,6 +351,9 @@ fn Pupil.step_in_practice(edit self, work: Work, sent: Line) -> Event {
 }
 
 fn Pupil.move_on(edit self) {
+  claim @question == old @question + 1 and @problem.is_start_of(course.problem(@question))
+  claim identical(self, Pupil { ..old self, question: @question, problem: @problem })
+
   @question += 1
   @problem = Work(course.problem(@question))
 }

@@ -25,6 +25,11 @@ pub spec fn ends_at(text: Str, lead: Str, work: Work, room: Int) -> Bool {
   }
 }
 
+pub spec fn begins_with_check(text: Str, check: Check) -> Bool {
+  text.starts_with("Not quite: {work_out(check, :fractions)} ")
+    or (check.is_decimal and text.starts_with("Not quite: {work_out(check, :decimals)} "))
+}
+
 // `learner` is the pupil once they've been moved on by `text`, and `event` is what came of it.
 pub fn reply(text: Str, event: Event, learner: Pupil) -> Message {
   // The first word gives the mark.
@@ -43,6 +48,10 @@ pub fn reply(text: Str, event: Event, learner: Pupil) -> Message {
     :skipped_problem(answer) | :skipped_practice(answer) =>
       result.starts_with("Skipped. {answer.exercise} gives x = {answer.solution}. ")
     else => true
+  }
+
+  claim if result.starts_with("Not quite: put ") {
+    event is :wrong_answer(check) and begins_with_check(result, check)
   }
 
   // The end says what to work on.

@@ -1,10 +1,11 @@
 // The saved data, which is one row for each pupil.
 import server/saved_state
 import server/store
+import ./checks { Check }
 import ./meanings
 import ./notation
 import ./protocol { Phone }
-import ./pupil { Pupil }
+import ./pupil { Pupil, Work }
 import ./replies
 import ./slips { Diagnosis }
 import ./sms { Message }
@@ -71,6 +72,18 @@ fn respond(take row: Pupil?, text: Str) -> (Pupil, Message) {
       meanings.explains(diagnosis, working.reread(was.current_work().last_good), sent.equation)
         and result.1.starts_with(replies.explain(diagnosis, was.current_work(), text))
     }
+  }
+
+  // A check that's shown is of the line that was sent, in the exercise that the pupil was on. It
+  // counts as their first wrong line, and leaves their place and their hint's words as they were.
+  claim if result.1.starts_with("Not quite: put ") {
+    old row is some(was)
+      and working.read_line(text) returns sent
+      and result.0.current_work() == Work { ..was.current_work(), was_wrong: true }
+      and any check: Check {
+        check.is_of(was.current_work().exercise, sent)
+          and replies.begins_with_check(result.1, check)
+      }
   }
 
   // The question and its line wait through practice, and the reply that ends it gives both.
