@@ -1,6 +1,6 @@
 # Equation Steps by Text
 
-A TCP server that tutors pupils in linear equations by text message. A pupil sends one line of working at a time, and any linear equation with the same solution is a good step. If a known slip would give a wrong line, the tutor names it, sets a small exercise on it, and then returns to the problem. A pupil who's stuck gets a hint, and can then see the step done.
+A TCP server that tutors pupils in linear equations by text message. A pupil sends one line of working at a time, and any linear equation with the same solution is a good step. If a known slip would give a wrong line, the tutor names it, sets a small exercise on it, and then returns to the problem. A pupil who's stuck gets a hint, and can then see the step done. A wrong answer is put into the exercise, to show why it's wrong.
 
 ## Running it
 Build it with `stet build`, and start it with a token for your SMS gateway:
@@ -37,6 +37,7 @@ Lines are UTF-8, and end in LF or CR LF. There's no TLS, so keep the server on a
 The first text from a number enrolls it. After that, a text is one of these:
 
 - An equation in x, of up to 1,000 characters. It can use `+ - * / × ÷`, brackets, decimals and mixed numbers such as `2 1/2`. A problem is solved when x stands alone opposite a number in its simplest form.
+  - If the first "Not quite" from a line is for such an answer, it shows a check: "Not quite: put x = 8 in 5x + 6 = 41. The left is 46, but the right is 41." NOTES.md says when that's in decimals, and when it's too long to show.
   - A `·` means times, but is refused directly between two digits, where it may be a decimal point.
   - An x that may mean times is refused in two places. One is before a digit, as in `3 x 4`. The other is when it has a space on each side, comes after a digit or `)`, and comes before `(` or a minus with no space after it, as in `35 x (1/5)` and `3 x -1`. Every other x is read as the unknown, even in `3x(4)` or `3 x - 1`.
 - `HINT`, or `?`, for the next step in words, and again to see it done. The last step is always left to the pupil. A second wrong line from the same place gets the words without asking. NOTES.md says how the step is chosen.
@@ -52,6 +53,7 @@ These start from a line's expressions, once its characters have been read. A pup
 - **Slips.** A reply names a slip only if making it on the pupil's last good line gives both sides of the line that they sent, once their terms are collected. If it names a term, that's the one that the slip was made on, and it was found in their last good line or their text. src/meanings.stet defines each slip apart from the code that looks for it. No term is said to have crossed the `=` if its kind is on each side just as before. A wrong line gets a slip's name whenever one that the search makes explains it.
 - **Practice.** A slip in the problem starts the practice, and only solving or skipping it ends it. If only one side was changed, the practice is chosen for an operation that gives the pupil's line. Nothing in between changes the problem or its last good line. The reply that ends it gives that question's number and that line, or the problem itself if the line can't be quoted in 40 characters.
 - **Hints.** HINT gives the next step's words, and takes the step only once they've been given. Each "Not quite" after the first on a line gives those words too. Only a good step, a step taken or a new exercise forgets either, and practice leaves the problem's alone. A step's arithmetic is exact, and is what that step means in src/meanings.stet. A hint never takes a step whose line would count as the answer.
+- **Checks.** A check is shown only for the first "Not quite" on a line, and only for a finished answer. Its x is the one solution of the line that was sent. Its left and right are exactly what the sides of the pupil's current exercise, as it was set, come to at that x. They differ, so long as the exercise has one solution. The line is marked and counted just as any other first wrong line is, and gets the same prompt.
 - **Skipping.** The reply to SKIP names the exercise that's left, and gives its one solution.
 - **One message.** Every reply has at most 160 characters, each of which takes one place in a text message.
 - **Keeping pupils apart.** A text changes only the row of the number at the start of its line. Its reply depends on no other row, and goes to that number. No text is answered before a token has been accepted.
@@ -67,7 +69,8 @@ Before a hint is given, its line is read back. It must have the exercise's solut
 - The words for each slip, how a term is written in a reply, and finding that term in a line.
 - That a practice exercise is about its slip and its operation, and that adding or subtracting comes first if it gives the line too.
 - Which step is next, its words, and how its line is spelled. Also that repeating HINT reaches the last step, and that no other step is held back. Hints on drawn lines are compared with a model in Python.
-- That an answer or a hint's number is written correctly, and in lowest terms.
+- That a number in an answer, a hint or a check is written correctly, in lowest terms or as an exact decimal.
+- That a check is shown whenever it fits, and when it uses decimals and says "Don't round.". Checks of drawn answers are compared with a model in Python.
 - Telling a finished answer from a good step, and that each exercise has one solution.
 - That the right token signs in and no other does, and that confirmed work survives a crash or a power failure.
 - That a text gets a reply at all, since the proofs are about calls that return. It's checked at run time that a saved line can still be read. If one couldn't, the text would change nothing, and the gateway's connection would be reset with no reply to that text or those behind it.
