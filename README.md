@@ -70,7 +70,7 @@ Before a hint is given, its line is read back. It must have the exercise's solut
 - That a practice exercise is about its slip and its operation, and that adding or subtracting comes first if it gives the line too.
 - Which step is next, its words, and how its line is spelled. Also that repeating HINT reaches the last step, and that no other step is held back. Hints on drawn lines are compared with a model in Python.
 - That a number in an answer, a hint or a check is written correctly, in lowest terms or as an exact decimal.
-- That a check is shown whenever it fits, and when it uses decimals and says "Don't round.". Checks of drawn answers are compared with a model in Python.
+- That a check is shown whenever it fits, and its wording: where each number goes, and when it has decimals and "Don't round". Checks of drawn answers are compared with a model in Python.
 - Telling a finished answer from a good step, and that each exercise has one solution.
 - That the right token signs in and no other does, and that confirmed work survives a crash or a power failure.
 - That a text gets a reply at all, since the proofs are about calls that return. It's checked at run time that a saved line can still be read. If one couldn't, the text would change nothing, and the gateway's connection would be reset with no reply to that text or those behind it.
