@@ -46,19 +46,22 @@ The first text from a number enrolls it. After that, a text is one of these:
 The ten slips that the tutor knows are listed, with examples, at the top of src/slips.stet.
 
 ## What's proved
-These start from a line's expressions, once its characters have been read. A pupil's first text isn't marked, and one that can't be saved gets only an apology.
+The proofs start once a line's characters have been read, and stop before a reply's numbers and explanations are written out. Reading and writing are only tested, and so is telling a finished answer from a good step. A pupil's first text isn't marked, and one that can't be saved gets only an apology.
 
-- **Marking.** A reply begins "Good." or "Correct!" exactly when the line has one solution, and it's that of the exercise that the pupil is on. A line is refused before marking exactly when it multiplies x by x, divides by x or 0, or was found to have a `·` or an x with two meanings. A good step becomes the last good line, and that never has another solution than its exercise.
+A pupil's *exercise* is their practice if they have one, and otherwise their problem. Their *last good line* is their latest good step in it, or at first the exercise itself.
+
+- **Marking.** A reply begins "Good." or "Correct!" exactly when the line has one solution, and it's the exercise's. A line that has been read is refused exactly when it multiplies x by x, divides by x or 0, or was found to have a `·` or an x with two meanings.
+- **The last good line.** A good step becomes the last good line, and that never has another solution than its exercise. That's proved of the line as it's saved. It isn't proved that the line a reply quotes means the same when it's sent back, and REVIEWS.md has a case where it doesn't.
 - **Exact numbers.** Turning a decimal's digits into a fraction, multiplying out, collecting terms and solving are exact at any size.
-- **Slips.** A reply names a slip only if making it on the pupil's last good line gives both sides of the line that they sent, once their terms are collected. If it names a term, that's the one that the slip was made on, and it was found in their last good line or their text. src/meanings.stet defines each slip apart from the code that looks for it. No term is said to have crossed the `=` if its kind is on each side just as before. A wrong line gets a slip's name whenever one that the search makes explains it.
-- **Practice.** A slip in the problem starts the practice, and only solving or skipping it ends it. If only one side was changed, the practice is chosen for an operation that gives the pupil's line. Nothing in between changes the problem or its last good line. The reply that ends it gives that question's number and that line, or the problem itself if the line can't be quoted in 40 characters.
-- **Hints.** HINT gives the next step's words, and takes the step only once they've been given. Each "Not quite" after the first on a line gives those words too. Only a good step, a step taken or a new exercise forgets either, and practice leaves the problem's alone. A step's arithmetic is exact, and is what that step means in src/meanings.stet. A hint never takes a step whose line would count as the answer.
-- **Checks.** A check is shown only for the first "Not quite" on a line, and only for a finished answer. Its x is the one solution of the line that was sent. Its left and right are exactly what the sides of the pupil's current exercise, as it was set, come to at that x. They differ, so long as the exercise has one solution. The line is marked and counted just as any other first wrong line is, and gets the same prompt.
-- **Skipping.** The reply to SKIP names the exercise that's left, and gives its one solution.
+- **Slips.** A reply names a slip only if making it on the last good line gives both sides of the line that was sent, once their terms are collected. A term that it names is the one that the slip was made on, and was found in the last good line or the pupil's text. No term is said to have crossed the `=` if its kind, x terms or numbers, is on each side just as before. If the search finds a slip, the reply names one, but that it finds them is only tested. src/meanings.stet defines each slip.
+- **Practice.** A slip that's named in the problem starts a practice, and only solving or skipping that ends it. Nothing in between changes the problem or its last good line. The reply that ends it gives the question's number and that line, or the problem itself if the line can't be quoted in 40 characters. If only one side was changed, the operation that's chosen for practice is one that gives the pupil's line. That the practice uses it is only tested.
+- **Hints.** HINT gives a step's words first, and takes the step only after that. Each "Not quite" after the first from a last good line gives those words too. Only a good step, a step taken or a new exercise starts this afresh, and practice keeps its own count. A step that's taken has exact arithmetic, and never gives a finished answer. That it's the right step from the pupil's line is only tested.
+- **Checks.** A check is shown only for a finished answer, and only as the first "Not quite" from a last good line. It puts the pupil's own number into their exercise as it was set, and works out each side exactly. The two sides differ, so long as the exercise has one solution. Showing it doesn't change the line's mark, where the pupil goes on from, or when they get a hint.
+- **Skipping.** Only SKIP skips an exercise. The reply then names that exercise, and gives its one solution. That SKIP is always obeyed is only tested.
 - **One message.** Every reply has at most 160 characters, each of which takes one place in a text message.
-- **Keeping pupils apart.** A text changes only the row of the number at the start of its line. Its reply depends on no other row, and goes to that number. No text is answered before a token has been accepted.
+- **Keeping pupils apart.** A text changes only the saved work of the number at the start of its line. Its reply depends on nobody else's work, and goes to that number. No text is answered before a token has been accepted. The gateway is trusted to give the right number, and to keep each text on one line.
 - **Answering in turn.** On a connection, each text's reply is sent before the next text is read.
-- **Saving.** Every reply comes after the store has confirmed its change, or is the apology for a change that failed. No change removes a pupil or sends them back to an earlier question. The proofs about rows and saving take the store's word for what it does.
+- **Saving.** Every reply comes after the store has confirmed its change, or is the apology for a change that failed. No change removes a pupil or sends them back to an earlier question. The proofs about saved work take the store's word for what it does.
 
 ## What's checked on every call
 Before a hint is given, its line is read back. It must have the exercise's solution and, unless the step is to start again, the two sides that the step was worked out to give. If it didn't, the text would fail as it would for a saved line that can't be read, below. So would a SKIP whose exercise had no one solution, or one of over 24 characters.
