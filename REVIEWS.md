@@ -31,3 +31,34 @@ Each of these was seen, and could hurt a pupil, but README.md or NOTES.md allows
 - Strangers, wrong tokens, a line cut off by a closed connection, and 16 connections acting for one pupil at once.
 - Twelve kills and shutdowns while busy, which lost no work that had been answered.
 - The data folder through a link (works), under a second server (refused), and replaced while in use (texts soon get the apology). A journal that's cut short is refused, or loses what was cut off, with a warning.
+
+## 2027-01-08, a second review, at 1800ba3
+Two more small bugs were found. Neither loses work, or marks a good line wrong.
+
+### Bugs, worst first
+1. **A term that stayed where it was is said to have crossed the `=`.**
+   - Input: on Q11, `3 - 3x = 12`, send `3x = 12 + 3`. The pupil moved the 3 without changing its sign, and lost the minus of `-3x`.
+   - Right answer: a reply that doesn't say that the 12 crossed, since it's on the right in both lines. NOTES.md says that a line that took two different slips "is only called wrong". It also lets a slip match "either way round", so two rules meet here, but what the pupil is told is false.
+   - What it did: "Check the 12: it crossed the = but kept its sign. It must change sign." It did the same on all 250 problems of that topic that were tried. On Q1, `-5x = 41+6` gets those words about the 41.
+2. **The practice can be the very equation that the pupil is stuck on.**
+   - Input: a new pupil sends SKIP until Q118, `x/2 + 1 = 4`, and then `x + 1 = 8` and `x = 6`.
+   - Right answer: a different exercise for practice. SPEC.md says that the tutor "detours into a smaller exercise".
+   - What it did: "Practice first: x/2 + 1 = 4", and then "Correct! Back to Q118. Go on from: x/2 + 1 = 4", so the pupil has to solve it twice. It also happens early in the course, with a last good line. On Q11, from `-3x = 9`, the third detour for `x = 3` is "Practice first: -3x = 9".
+
+### For the owner to decide
+Each of these was seen, and could hurt a pupil, but the rules allow it or don't say.
+- **If the practice has the problem's answer, the problem's working takes it over.** On Q4, `6x = 20 - 4` starts `x + 1 = 5`. The pupil's correction, `6x = 20 + 4`, gets "Good. Practice, go on from: 6x = 20 + 4". Then `6x = 24` and `x = 4` end with "Correct! Back to Q4. Go on from: 6x - 4 = 20". They never did the practice, and have to solve Q4 again. About one detour in ten had its problem's answer.
+- **A slip in a bracket can be blamed on a term that wasn't touched.** On Q78, `48 - 5(x - 8) = 43`, the line `48 - 5x - 8 = 43` gets "Check the 48: only one side was changed.", and a practice with no bracket. Both slips give that line once it's collected, and the first is named. Does that meet rule 7?
+- **Some problems hide their own likely mistake.** On Q45, `15 - 4(x - 2) = 11`, subtracting first gives `11(x - 2) = 11`, which has the same solution and so is "Good." That's true of 38 of that topic's first 250 problems. On Q152, `8x + 6 = 3x + 16`, so is `8x + 3x = 16 + 6`.
+- **A question's number before the answer is read as algebra.** On Q2, the right answer sent as `2. x = 2` or `(2) x = 2` gets "Not quite", though `2. 5x = 10` is refused as unreadable.
+- **A pupil who repeats a named slip is never offered a hint.** In the practice `3x = 12`, sending `x = 9` six times got the same reply six times, with no mention of HINT.
+- **A message from a sender with no phone number drops the texts behind it.** After the line `Safaricom Your bundle is low`, the connection closed, and the next pupil's `x = 7` wasn't counted or answered. The gateway has to leave such messages out.
+
+### What was tried, with no other fault
+- 15,250 likely mistakes on Q1 to Q2000, each made apart from the program and compared with the slip that it named. Every practice returned to its line, and every problem accepted the answer from Python's fractions.
+- About 130 dialogues by hand, on lines that are turned round, two slips at once, numbered lines and odd forms of an answer.
+- Data saved by real builds of ea30ec1 and 434a038, with lines that are now refused or read another way. Every pupil could go on, and HINT reached the last step. The older builds then refused the newer data, and left it usable.
+- Writes that failed, and memory that filled. Texts got the apology, the server stayed up, and it took work again once writes were allowed.
+- 512,000 pupils on 64 connections, and then a kill. It restarted in under a second with every pupil's line, and used 34 MB.
+- 500 sign-ins at once, lines of 128 KiB and one byte more, bytes that aren't UTF-8, and a bare CR in a text.
+- The timeouts, in real time. An idle connection closed at ten minutes. One with half a line closed at 30 seconds, and that text didn't count.
