@@ -1,3 +1,4 @@
+import ./course { Exercise }
 import ./linear { Linear }
 import ./working
 
@@ -237,6 +238,53 @@ test "if a sign slip gives the line too, it's named in place of a change to one 
   ] {
     expect last_reply(1, [good, same_way]).ends_with("Practice first: x - 1 = 4")
     expect last_reply(1, [good, turned]).ends_with("Practice first: x + 1 = 5")
+  }
+}
+
+fn practice_in(reply: Str) -> Exercise {
+  set = reply.cut_text(" Practice first: ").1 else panic("a slip starts practice")
+  Exercise.of(set) else panic("a practice is short")
+}
+
+// Writes each number as n, to leave an exercise's form.
+fn form_of(exercise: Str) -> Text {
+  var form = ""
+  for char in exercise.chars {
+    if not char.is_digit() {
+      form.push_char(char)
+    } else if not form.ends_with("n") {
+      form.push('n')
+    }
+  }
+
+  form
+}
+
+test "a pupil's corrected working isn't taken for their practice" {
+  var learner = at_question(4)
+  exercise = practice_in(say(edit learner, "6x = 20 - 4"))
+  expect say(edit learner, "6x = 20 + 4")
+    == "That's good for Q4, so send it again after this. Practice, go on from: {exercise}"
+  expect say(edit learner, "x = {course.answer(exercise).solution}")
+    == "Correct! Back to Q4. Go on from: 6x - 4 = 20"
+}
+
+test "the practice isn't the problem itself" {
+  expect last_reply(118, ["REPEAT"]).starts_with("Q118: x/2 + 1 = 4.")
+  told = last_reply(118, ["x + 1 = 8"])
+  expect told.starts_with(
+    "Check the 1: it was missed. Multiply or divide every term. Practice first: x/2 + 1 = "
+  )
+  expect practice_in(told) != "x/2 + 1 = 4"
+}
+
+test "however often a slip is made, its practice keeps its form and has another answer" {
+  var learner = at_question(11)
+  expect say(edit learner, "-3x = 9").starts_with("Good.")
+  for _ in 0..10 {
+    exercise = practice_in(say(edit learner, "x = 3"))
+    expect form_of(exercise) == "-nx = n"
+    expect not say(edit learner, "SKIP").contains(" gives x = -3.")
   }
 }
 
