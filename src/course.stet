@@ -47,6 +47,12 @@ pub fn problem(number: QuestionNumber) -> Exercise {
   }
 }
 
+pub spec fn has_other_solution(exercise: Exercise, other: Exercise) -> Bool {
+  working.read_kept_line(exercise) returns one
+    and working.read_kept_line(other) returns another
+    and not one.equation.shares_solution_with(another.equation)
+}
+
 // A small exercise in which the slip can be made again. `earlier` is how many the pupil has had,
 // which varies the numbers.
 pub fn practice(slip: Slip, scaling: Scaling?, earlier: Size) -> Exercise {

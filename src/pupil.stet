@@ -137,6 +137,11 @@ pub fn Pupil.receive(edit self, text: Str) -> Event {
       result is not :on_practice(:solved) | :skipped_practice(_)
     }
 
+  // A new practice never has the problem's solution, so the problem's working can't pass for it.
+  claim if old @practice is none and @practice is some(detour) {
+    course.has_other_solution(detour.exercise, @problem.exercise)
+  }
+
   // A line is accepted exactly when it has the solution of the exercise that the pupil is on.
   spec work = (old @practice) else old @problem
   claim if working.read_line(text) returns sent {
