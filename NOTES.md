@@ -17,6 +17,7 @@
 11. From any line, repeating HINT brings me to the last step, and never takes it for me.
 12. A check that I'm shown puts my own number into the exercise that I'm on.
 13. Showing a check changes nothing about how my line is marked, where I go on from, or when I get a hint.
+14. A new practice never has my problem's answer.
 
 ## Other rules
 - Pupils don't connect themselves. An SMS gateway signs in with its token and relays their texts, each on a line with its phone number.
@@ -32,6 +33,7 @@
 - In the last step, x counts as divided by a number only in a term such as `x/3` or `0.5x`. In `2.5x` or `2x/3` it counts as multiplied.
 - If only one side was multiplied, by more than 1 ignoring the sign, the practice is `x/a = b`. For any other factor it's `ax = b`. Both a and b are small whole numbers, a is at least 2, and the answer is whole. If adding or subtracting a term on one side gives the line too, as in `x = 14` from `x + x = 14`, it's `x - a = b`.
 - Outside the slip of changing one side, multiplying and dividing count as one operation (rule 7). So a term that's missed in dividing gets `x/2 + 1 = b`, and a bracket that's half divided gets `2(x + a) = b`.
+- A practice that would have its problem's solution gets other small whole numbers, in the same form. A pupil who's already saved keeps the practice that they're on, even if it has that solution.
 - A slip during practice is named, but starts no second detour.
 - A line that's good for the problem, but is sent during practice, is called good and has to be sent again afterward. If a slip in the practice exercise gives that line too, the slip is named instead.
 - A reply names a term as it is once collected, and only if it's written just so, spaces aside, in the last good line or the line just sent. It must be a whole term, in a bracket or not, or the whole inside of a bracket. A subtracted term counts with its minus. So there's no `x/2` in `0.5x`, no `8` in `16 - 8`, and no `21/2` in `2 1/2`. A bracket that holds only numbers is never named.

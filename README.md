@@ -66,6 +66,8 @@ A pupil's *exercise* is their practice if they have one, and otherwise their pro
 ## What's checked on every call
 Before a hint is given, its line is read back. It must have the exercise's solution and, unless the step is to start again, the two sides that the step was worked out to give. If it didn't, the text would fail as it would for a saved line that can't be read, below. So would a SKIP whose exercise had no one solution, or one of over 24 characters.
 
+A new practice never has its problem's solution. If the first one that's drawn has it, a spare is checked and set in its place. The text would fail if the spare had it too, and that it never does is only tested.
+
 ## What's only tested
 - Reading the pupil's characters, and finding a `·` or an x with two meanings. Short lines are compared with a second reader, and long drawn ones with Python's fractions.
 - That the search finds each slip, within the limits in NOTES.md, and which factors it tries. The definitions of the two slips in multiplying part of a line allow any factor.

@@ -1,7 +1,7 @@
 // The problems. Each depends only on its number, so Q7 is the same for everyone, as in a textbook.
 import random
 import ./fraction { Fraction }
-import ./slips { Scaling, Slip }
+import ./slips { Diagnosis }
 import ./sms
 import ./working
 
@@ -48,24 +48,40 @@ pub fn problem(number: QuestionNumber) -> Exercise {
 }
 
 pub spec fn has_other_solution(exercise: Exercise, other: Exercise) -> Bool {
+  opaque
   working.read_kept_line(exercise) returns one
     and working.read_kept_line(other) returns another
     and not one.equation.shares_solution_with(another.equation)
 }
 
-// A small exercise in which the slip can be made again. `earlier` is how many the pupil has had,
-// which varies the numbers.
-pub fn practice(slip: Slip, scaling: Scaling?, earlier: Size) -> Exercise {
+// A small exercise in which the slip can be made again, with another solution than the problem
+// that the pupil is `stuck_on`. `earlier` is how many they've had, which varies the numbers.
+pub fn practice(diagnosis: Diagnosis, stuck_on: Exercise, earlier: Size) -> Exercise {
+  claim has_other_solution(result, stuck_on)
+
+  avoided = working.reread(stuck_on).equation
+  for draw in Draw.all {
+    exercise = draw_practice(diagnosis, earlier, draw)
+    if not working.reread(exercise).equation.has_same_solution(avoided) { return exercise }
+  }
+
+  panic("the two draws have different solutions")
+}
+
+type Draw = usual | spare
+
+// The spare has the next x, which changes the solution of every form.
+fn draw_practice(diagnosis: Diagnosis, earlier: Size, draw: Draw) -> Exercise {
   claim never panics
 
   var rng = random.new(earlier)
-  x = rng.between(3, 5)
+  x = 3 + (rng.between(0, 2) + Int(draw)) % 3
   a = rng.between(2, 3)
   b = rng.between(1, 3)
-  match slip {
+  match diagnosis.slip {
     :minus_lost => "-{a}x = {a * x}"
     :sign_kept => "x + {b} = {x + b}"
-    :one_side_only => match scaling {
+    :one_side_only => match diagnosis.scaling {
       some(:multiplied) => "x/{a} = {x}"
       some(:divided) => "{a}x = {a * x}"
       none => "x - {b} = {x}"

@@ -1,4 +1,5 @@
 import ./linear { Equation }
+import ./slips { Scaling, Slip }
 import ./working
 
 // It isn't solved already, and the answer that SKIP gives would finish it.
@@ -12,20 +13,67 @@ test "every problem has one solution, and takes some work" (number: QuestionNumb
   expect needs_solving(problem(number))
 }
 
+// Writes each number as n, to leave an exercise's form.
+pub fn form_of(exercise: Str) -> Text {
+  var form = ""
+  for char in exercise.chars {
+    if not char.is_digit() {
+      form.push_char(char)
+    } else if not form.ends_with("n") {
+      form.push('n')
+    }
+  }
+
+  form
+}
+
+// There's one for each form of practice.
+fn diagnoses() -> List<Diagnosis> {
+  term = linear.number(Fraction(1))
+  Scaling.all.map(scaling => Diagnosis { slip: :one_side_only, term, scaling })
+    + Slip.all.map(slip => Diagnosis { slip, term, scaling: none })
+}
+
+// Returns the usual practice, and the one for a pupil whose problem has its solution.
+fn both_practices(diagnosis: Diagnosis, earlier: Size) -> [Exercise; 2] {
+  usual = practice(diagnosis, "x = 99", earlier)
+  [usual, practice(diagnosis, usual, earlier)]
+}
+
 test "every practice exercise is short, and its slip can be made and recognized in it" (
   earlier: Size,
 ) {
-  scalings = Scaling.all.map(scaling => (Slip.one_side_only, some(scaling)))
-  for (slip, scaling) in scalings + Slip.all.map(slip => (slip, none)) {
-    exercise = practice(slip, scaling, earlier)
-    expect needs_solving(exercise) and exercise.size <= 13
+  for diagnosis in diagnoses() {
+    for exercise in both_practices(diagnosis, earlier) {
+      expect needs_solving(exercise) and exercise.size <= 13
 
-    start = working.read_line(exercise)
-    expect slips.apply(slip, start, start.equation).any(outcome => {
-      sent = Equation { left: outcome.left, right: outcome.right }
-      not sent.has_same_solution(start.equation)
-        and slips.diagnose(start, sent) is some(found)
-        and (found.slip, found.scaling) == (slip, scaling)
-    })
+      start = working.read_line(exercise)
+      expect slips.apply(diagnosis.slip, start, start.equation).any(outcome => {
+        sent = Equation { left: outcome.left, right: outcome.right }
+        not sent.has_same_solution(start.equation)
+          and slips.diagnose(start, sent) is some(found)
+          and (found.slip, found.scaling) == (diagnosis.slip, diagnosis.scaling)
+      })
+    }
+  }
+}
+
+test "a practice with its problem's solution gives way to one of the same form" (earlier: Size) {
+  for diagnosis in diagnoses() {
+    [usual, spare] = both_practices(diagnosis, earlier)
+    expect answer(spare).solution != answer(usual).solution
+    expect form_of(spare) == form_of(usual)
+  }
+}
+
+test "a practice keeps its usual numbers unless it has its problem's solution" (
+  number: QuestionNumber,
+  earlier: Size,
+) {
+  stuck_on = problem(number)
+  for diagnosis in diagnoses() {
+    [usual, spare] = both_practices(diagnosis, earlier)
+    is_taken = answer(usual).solution == answer(stuck_on).solution
+    expect practice(diagnosis, stuck_on, earlier) == if is_taken { spare } else { usual }
   }
 }

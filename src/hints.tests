@@ -1,5 +1,5 @@
 import ./course { QuestionNumber }
-import ./slips { Scaling, Slip }
+import ./slips { Diagnosis }
 
 // Returns each step's words and its line, down to the last step, which has only words.
 fn steps_from(start: Str, room: Int = 40, exercise: Str = "5x + 6 = 41") -> List<Text> {
@@ -98,13 +98,12 @@ test "a line that only an earlier version accepted has a next step" {
 // Otherwise starting again could go round for ever.
 test "every exercise reaches its last step without starting again" (
   number: QuestionNumber,
-  slip: Slip,
-  scaling: Scaling?,
+  diagnosis: Diagnosis,
   earlier: Size,
 ) {
   for (start, room) in [
     (course.problem(number), 40),
-    (course.practice(slip, scaling, earlier), 30),
+    (course.practice(diagnosis, course.problem(number), earlier), 30),
   ] {
     steps = steps_of(start, room)
     expect steps.size <= 4 and not steps.any(step => step.starts_with("start again"))

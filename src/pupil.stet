@@ -238,7 +238,7 @@ pub fn Pupil.receive(edit self, text: Str) -> Event {
     :on_problem(:solved) | :skipped_problem(_) =>
       @question == old @question + 1 and @problem.is_start_of(course.problem(@question))
     :on_problem(:slipped(diagnosis)) => @practice is some(detour)
-      and detour.is_start_of(course.practice(diagnosis.slip, diagnosis.scaling, old @detours))
+      and detour.is_start_of(course.practice(diagnosis, work.exercise, old @detours))
     :on_practice(:solved) | :skipped_practice(_) => @practice is none
     else => self == old self
   }
@@ -331,7 +331,7 @@ fn Pupil.step_in_problem(edit self, sent: Line) -> Event {
     :solved => @move_on()
     :good_step => @problem = @problem.going_on_from(sent.text)
     :slipped(diagnosis) => {
-      @practice = Work(course.practice(diagnosis.slip, diagnosis.scaling, @detours))
+      @practice = Work(course.practice(diagnosis, @problem.exercise, @detours))
       @detours += 1
     }
     :wrong => if @count_wrong_line(sent) is some(help) { return help }

@@ -99,3 +99,10 @@ test "a pupil who was saved before there were hints keeps their place, and has h
   expect learner.receive("HINT") is :step_taken("simplify each side")
   expect learner.problem.last_good == "5x = 35"
 }
+
+test "a pupil who was saved in a practice with their problem's answer keeps it" {
+  var learner = Pupil { question: 4, problem: Work("6x - 4 = 20"), practice: Work("x + 1 = 5") }
+  expect replies.reply("REPEAT", learner.receive("REPEAT"), learner)
+    == "Q4: 6x - 4 = 20. Practice, go on from: x + 1 = 5"
+  expect learner.receive("x = 4") is :on_practice(:solved)
+}

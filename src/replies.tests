@@ -246,20 +246,6 @@ fn practice_in(reply: Str) -> Exercise {
   Exercise.of(set) else panic("a practice is short")
 }
 
-// Writes each number as n, to leave an exercise's form.
-fn form_of(exercise: Str) -> Text {
-  var form = ""
-  for char in exercise.chars {
-    if not char.is_digit() {
-      form.push_char(char)
-    } else if not form.ends_with("n") {
-      form.push('n')
-    }
-  }
-
-  form
-}
-
 test "a pupil's corrected working isn't taken for their practice" {
   var learner = at_question(4)
   exercise = practice_in(say(edit learner, "6x = 20 - 4"))
@@ -283,7 +269,7 @@ test "however often a slip is made, its practice keeps its form and has another 
   expect say(edit learner, "-3x = 9").starts_with("Good.")
   for _ in 0..10 {
     exercise = practice_in(say(edit learner, "x = 3"))
-    expect form_of(exercise) == "-nx = n"
+    expect course.form_of(exercise) == "-nx = n"
     expect not say(edit learner, "SKIP").contains(" gives x = -3.")
   }
 }
