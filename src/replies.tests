@@ -420,6 +420,28 @@ test "in practice, a hint works from a line of up to 30 characters, or starts th
 const not_quite = "Not quite: that changes the answer. Check your arithmetic, and don't round."
 const check_of_8 = "Not quite: put x = 8 in 5x + 6 = 41. The left is 46, but the right is 41."
 
+test "a line isn't turned round to find a term that crossed, unless its x changed sides" {
+  for (question, problem, sent) in [
+    (11, "3 - 3x = 12", "3x = 12 + 3"),
+    (1, "5x + 6 = 41", "-5x = 41+6"),
+    (7, "9x + 8 = 5x + 36", "-4x = 44"),
+    (7, "9x + 8 = 5x + 36", "44 = 4x"),
+  ] {
+    expect (sent, last_reply(question, [sent])) == (sent, "{not_quite} Go on from: {problem}")
+  }
+}
+
+test "a term that crossed is named in a line as it's written, or once its x has changed sides" {
+  (question, sent, term) = each(
+    (1, "47 = 5x", "6"),
+    (11, "15 = 3x", "12"),
+    (11, "-3x = 15", "3"),
+    (7, "14x + 8 = 36", "5x"),
+  )
+  expect last_reply(question, [sent])
+    == "Check the {term}: it crossed the = but kept its sign. It must change sign. Practice first: x + 1 = 5"
+}
+
 test "each wrong line after the first gets a hint, which counts as giving the words" {
   var learner = Pupil()
   expect say(edit learner, "x = 8") == "{check_of_8} Go on from: 5x + 6 = 41"
