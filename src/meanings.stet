@@ -10,7 +10,7 @@ import ./terms { Bracket, Side, Term }
 import ./working { Line }
 
 // Whether making that slip, on that term of the line before, gives both sides of the line that was
-// sent. That may be written either way round, unless turning it round undoes the slip's crossing.
+// sent. A term isn't said to have crossed if turning the line round put it back where it began.
 // If only one side was changed, the operation that's to be practiced gives that line too.
 pub spec fn explains(diagnosis: Diagnosis, before: Line, sent: Equation) -> Bool {
   opaque
@@ -18,17 +18,18 @@ pub spec fn explains(diagnosis: Diagnosis, before: Line, sent: Equation) -> Bool
     return false
   }
 
+  may_be_turned = diagnosis.slip is not :sign_kept or x_changed_sides(before.equation, sent)
   (left, right) = terms.sides_of(before)
   has_term = any outcome: Outcome {
     outcome.term == diagnosis.term
       and is_made_on_either(diagnosis.slip, left, right, outcome)
-      and has_sides_of(outcome, sent)
+      and has_sides_of(outcome, sent, may_be_turned)
   }
 
   has_operation = any outcome: Outcome {
     outcome.scaling == diagnosis.scaling
       and is_made_on_either(diagnosis.slip, left, right, outcome)
-      and has_sides_of(outcome, sent)
+      and has_sides_of(outcome, sent, may_be_turned)
   }
 
   has_term and has_operation
@@ -44,9 +45,21 @@ spec fn has_as_much(term: Linear, before: Linear, after: Linear) -> Bool {
   if term.exact().has_x() { was.a.equals(now.a) } else { was.b.equals(now.b) }
 }
 
-spec fn has_sides_of(outcome: Outcome, sent: Equation) -> Bool {
+// Once collected, x was on just one side, and is now on just the other.
+spec fn x_changed_sides(before: Equation, sent: Equation) -> Bool {
+  (has_x_only_in(before.left, before.right) and has_x_only_in(sent.right, sent.left))
+    or (has_x_only_in(before.right, before.left) and has_x_only_in(sent.left, sent.right))
+}
+
+spec fn has_x_only_in(side: Linear, other: Linear) -> Bool {
+  side.exact().has_x() and not other.exact().has_x()
+}
+
+spec fn has_sides_of(outcome: Outcome, sent: Equation, may_be_turned: Bool) -> Bool {
   (outcome.left.has_terms_of(sent.left) and outcome.right.has_terms_of(sent.right))
-    or (outcome.left.has_terms_of(sent.right) and outcome.right.has_terms_of(sent.left))
+    or (may_be_turned
+      and outcome.left.has_terms_of(sent.right)
+      and outcome.right.has_terms_of(sent.left))
 }
 
 pub spec fn is_made_on_either(slip: Slip, left: Side, right: Side, outcome: Outcome) -> Bool {
