@@ -18,11 +18,12 @@
 12. A check that I'm shown puts my own number into the exercise that I'm on.
 13. Showing a check changes nothing about how my line is marked, where I go on from, or when I get a hint.
 14. A new practice never has my problem's answer.
+15. I'm only told that a term crossed the `=` if that gives my line as written, or turned round as README.md says.
 
 ## Other rules
 - Pupils don't connect themselves. An SMS gateway signs in with its token and relays their texts, each on a line with its phone number.
 - A line isn't linear if it anywhere multiplies x by x or divides by x, even if that would cancel, as in `0x*x + x = 7` or `x/(x - x + 1) = 7`. A pupil whose saved last good line is like that can still go on from it.
-- A slip reproduces a line when making it on the last good line gives both sides, once their terms are collected, either way round. Having the same solution isn't enough. So from `3x + 5 = 20`, both `3x = 20 + 5` and `25 = 3x` are a sign slip, but `x = 25/3` is only called wrong.
+- A slip reproduces a line when making it on the last good line gives both sides, once their terms are collected. README.md says when they may be turned round. Having the same solution isn't enough. So from `3x + 5 = 20`, both `3x = 20 + 5` and `25 = 3x` are a sign slip, but `x = 25/3` is only called wrong.
 - A slip is looked for only on the last good line, even if that was too long to quote and the reply showed the exercise in its place.
 - The slips are the ten at the top of src/slips.stet. A wrong line that none of them explains, such as `5x = 7` from `5x = 35`, starts no practice, and the pupil just tries again.
 - If several slips give the same line, the first in `Slip`'s list is named. A line that took two different slips is only called wrong.

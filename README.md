@@ -45,6 +45,8 @@ The first text from a number enrolls it. After that, a text is one of these:
 
 The ten slips that the tutor knows are listed, with examples, at the top of src/slips.stet.
 
+A slip is named only if it gives both sides of the pupil's line. For the slip of crossing the `=` without changing sign, a line counts as turned round only if, once collected, x was on just one side of the last good line and is now on just the other. Otherwise that slip must give the sides in the order that they were sent. So from `5x + 6 = 41`, `47 = 5x` is that slip, but `-5x = 47` is only called wrong. The other slips match either way round.
+
 ## What's proved
 The proofs start once a line's characters have been read, and stop before a reply's numbers and explanations are written out. Reading and writing are only tested, and so is telling a finished answer from a good step. A pupil's first text isn't marked, and one that can't be saved gets only an apology.
 
@@ -53,7 +55,7 @@ A pupil's *exercise* is their practice if they have one, and otherwise their pro
 - **Marking.** A reply begins "Good." or "Correct!" exactly when the line has one solution, and it's the exercise's. A line that has been read is refused exactly when it multiplies x by x, divides by x or 0, or was found to have a `·` or an x with two meanings.
 - **The last good line.** A good step becomes the last good line, and that never has another solution than its exercise. That's proved of the line as it's saved. It isn't proved that the line a reply quotes means the same when it's sent back, and REVIEWS.md has a case where it doesn't.
 - **Exact numbers.** Turning a decimal's digits into a fraction, multiplying out, collecting terms and solving are exact at any size.
-- **Slips.** A reply names a slip only if making it on the last good line gives both sides of the line that was sent, once their terms are collected. A term that it names is the one that the slip was made on, and was found in the last good line or the pupil's text. No term is said to have crossed the `=` if its kind, x terms or numbers, is on each side just as before. If the search finds a slip, the reply names one, but that it finds them is only tested. src/meanings.stet defines each slip.
+- **Slips.** A reply names a slip only if making it on the last good line gives both sides of the line that was sent, once their terms are collected. A term that it names is the one that the slip was made on, and was found in the last good line or the pupil's text. No term is said to have crossed the `=` if its kind, x terms or numbers, is on each side just as before, or if that needs the line turned round when x hasn't changed sides. If the search finds a slip, the reply names one, but that it finds them is only tested. src/meanings.stet defines each slip.
 - **Practice.** A slip that's named in the problem starts a practice, and only solving or skipping that ends it. Nothing in between changes the problem or its last good line. The reply that ends it gives the question's number and that line, or the problem itself if the line can't be quoted in 40 characters. If only one side was changed, the operation that's chosen for practice is one that gives the pupil's line. That the practice uses it is only tested.
 - **Hints.** HINT gives a step's words first, and takes the step only after that. Each "Not quite" after the first from a last good line gives those words too. Only a good step, a step taken or a new exercise starts this afresh, and practice keeps its own count. A step that's taken has exact arithmetic, and never gives a finished answer. That it's the right step from the pupil's line is only tested.
 - **Checks.** A check is shown only for a finished answer, and only as the first "Not quite" from a last good line. It puts the pupil's own number into their exercise as it was set, and works out each side exactly. The two sides differ, so long as the exercise has one solution. Showing it doesn't change the line's mark, where the pupil goes on from, or when they get a hint.

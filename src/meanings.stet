@@ -18,25 +18,25 @@ pub spec fn explains(diagnosis: Diagnosis, before: Line, sent: Equation) -> Bool
     return false
   }
 
-  may_be_turned = diagnosis.slip is not :sign_kept or x_changed_sides(before.equation, sent)
   (left, right) = terms.sides_of(before)
   has_term = any outcome: Outcome {
     outcome.term == diagnosis.term
       and is_made_on_either(diagnosis.slip, left, right, outcome)
-      and has_sides_of(outcome, sent, may_be_turned)
+      and has_sides_of(outcome, diagnosis.slip, before.equation, sent)
   }
 
   has_operation = any outcome: Outcome {
     outcome.scaling == diagnosis.scaling
       and is_made_on_either(diagnosis.slip, left, right, outcome)
-      and has_sides_of(outcome, sent, may_be_turned)
+      and has_sides_of(outcome, diagnosis.slip, before.equation, sent)
   }
 
   has_term and has_operation
 }
 
 // Neither side has gained or lost any of that kind of term, so the pupil can see that none crossed.
-spec fn stays_put(term: Linear, before: Equation, sent: Equation) -> Bool {
+pub spec fn stays_put(term: Linear, before: Equation, sent: Equation) -> Bool {
+  opaque
   has_as_much(term, before.left, sent.left) and has_as_much(term, before.right, sent.right)
 }
 
@@ -55,7 +55,10 @@ spec fn has_x_only_in(side: Linear, other: Linear) -> Bool {
   side.exact().has_x() and not other.exact().has_x()
 }
 
-spec fn has_sides_of(outcome: Outcome, sent: Equation, may_be_turned: Bool) -> Bool {
+// Any slip but a crossing may be written either way round.
+pub spec fn has_sides_of(outcome: Outcome, slip: Slip, before: Equation, sent: Equation) -> Bool {
+  opaque
+  may_be_turned = slip is not :sign_kept or x_changed_sides(before, sent)
   (outcome.left.has_terms_of(sent.left) and outcome.right.has_terms_of(sent.right))
     or (may_be_turned
       and outcome.left.has_terms_of(sent.right)

@@ -48,21 +48,45 @@ pub fn diagnose(before: Line, sent: Equation) -> Diagnosis? {
 
     // If adding or subtracting gives the line too, that's what the pupil practices.
     simplest = matching.first_where(outcome => outcome.scaling is none) else likeliest
-    return Diagnosis { slip, term: likeliest.term, scaling: simplest.scaling }
+    spec sides = terms.sides_of(before)
+    prove every outcome in matching {
+      meanings.is_made_on_either(slip, sides.0, sides.1, outcome)
+        and outcome.accounts_for(slip, before.equation, sent)
+    }
+
+    prove meanings.is_made_on_either(slip, sides.0, sides.1, likeliest)
+      and likeliest.accounts_for(slip, before.equation, sent)
+    prove meanings.is_made_on_either(slip, sides.0, sides.1, simplest)
+      and simplest.accounts_for(slip, before.equation, sent)
+    found = Diagnosis { slip, term: likeliest.term, scaling: simplest.scaling }
+    prove meanings.explains(found, before, sent)
+    return found
   }
 
   none
 }
 
-// Turning a line round can put a term back where it began, and then the pupil never moved it.
 fn Outcome.accounts_for(self, slip: Slip, before: Equation, sent: Equation) -> Bool {
+  claim if result { meanings.has_sides_of(self, slip, before, sent) }
+  claim if result and slip is :sign_kept { not meanings.stays_put(@term, before, sent) }
+
   if not @reproduces(sent) { return false }
   if slip is not :sign_kept { return true }
+  is_as_written = @left.equals(sent.left) and @right.equals(sent.right)
+  if not is_as_written and not is_turned_round(before, sent) { return false }
+
+  // Turning a line round can put a term back where it began, and then the pupil never moved it.
   if @term.has_x() {
     not before.left.coefficient.equals(sent.left.coefficient)
   } else {
     not before.left.constant.equals(sent.left.constant)
   }
+}
+
+// We can only tell if x was on just one side, and is now on just the other.
+fn is_turned_round(before: Equation, sent: Equation) -> Bool {
+  (was_left, was_right) = (before.left.has_x(), before.right.has_x())
+  was_left != was_right and sent.left.has_x() == was_right and sent.right.has_x() == was_left
 }
 
 // It isn't enough to have the same solution, since many unrelated mistakes share one.

@@ -23,6 +23,13 @@ test "a term that stayed where it was isn't said to have crossed the =" {
   expect named("x = 35/5", "x = -7") is none
 }
 
+test "a crossing is turned round only if x was on just one side, and is now on just the other" {
+  expect named("41 = 5x + 6", "5x = 47") == "sign_kept 6"
+  expect named("5x + 6 = 41 + x - x", "47 + 0x = 5x") == "sign_kept 6"
+  expect named("9x + 8 = 5x + 36", each("5x + 44 = 9x", "36 = 14x + 8")) is none
+  expect named("3x + 2x + 6 = 41", "41 + 2x = 3x + 6") is none
+}
+
 test "a term that's subtracted from one side only" {
   expect named("3x + 5 = 20", each("3x = 20", "3x + 5 = 15")) == "one_side_only 5"
   expect named("5x + 3 = 2x + 12", "5x + 3 = 12") == "one_side_only 2x"
@@ -153,7 +160,14 @@ fn both_ways_round(line: Str) -> List<Line> {
   [working.read_line(line), working.read_line("{right else ""} = {left}")]
 }
 
-test "a slip that's made by hand is found, with any numbers and either way round" (
+// Shows which sides have x once they're collected, as in "x=" or "x=x".
+fn x_place(line: Line) -> Text {
+  [line.equation.left, line.equation.right]
+    .map(side => if side.has_x() { "x" } else { "" })
+    .join("=")
+}
+
+test "a slip that's made by hand is found, with any numbers, and turned round where it may be" (
   a: Factor,
   b: Number,
   c: Number,
@@ -162,8 +176,8 @@ test "a slip that's made by hand is found, with any numbers and either way round
   for slip in Slip.all {
     for (good, written, wrong) in made_by_hand(slip, a, b, c, d) {
       term = working.read_line("{written} = 0").equation.left
-      for before in both_ways_round(good) {
-        for sent in both_ways_round(wrong) {
+      for good_way, before in both_ways_round(good) {
+        for wrong_way, sent in both_ways_round(wrong) {
           is_found = apply(slip, before, sent.equation)
             .any(outcome => outcome.term.equals(term) and outcome.reproduces(sent.equation))
           expect (good, wrong, is_found) == (good, wrong, true)
@@ -173,6 +187,24 @@ test "a slip that's made by hand is found, with any numbers and either way round
           x_stayed = before.equation.left.x_part().equals(sent.equation.left.x_part())
           if slip is :sign_kept and term.has_x() and x_stayed {
             expect not (diagnosis?.slip == slip and diagnosis?.term.has_x() == true)
+            continue
+          }
+
+          // Unless x has changed sides, a crossing is named only if one gives the line as written.
+          x_places = (x_place(before), x_place(sent))
+          if slip is :sign_kept
+              and good_way != wrong_way
+              and x_places is not ("x=", "=x") | ("=x", "x=") {
+            expect if diagnosis is some(found) and found.slip is :sign_kept {
+              apply(slip, before, sent.equation).any(outcome => {
+                outcome.term.equals(found.term)
+                  and outcome.left.equals(sent.equation.left)
+                  and outcome.right.equals(sent.equation.right)
+              })
+            } else {
+              true
+            }
+
             continue
           }
 
@@ -209,12 +241,17 @@ test "a slip on one side is found whatever is on the other, and whatever the fac
     expect is_recognized(:unlike_terms, line, "{a + b}x = {other}")
     expect is_recognized(:term_missed, line, "{factor}{a}x + {b} = {factor}({other})")
 
-    // If it's the line's only number, turning the line round would put it back where it began.
+    // With x on both sides, a crossing has to give the line as it's written.
     moved = "{a}x = {other} + {b}"
     if other == "{c}x" {
       expect named(line, moved) == "sign_kept {b}"
-    } else {
+    } else if other == "{d}" {
       expect is_recognized(:sign_kept, line, moved)
+    } else {
+      for way, before in both_ways_round(line) {
+        sent = both_ways_round(moved)[way].equation
+        expect diagnose(before, sent)?.slip is some(:minus_lost | :sign_kept)
+      }
     }
 
     bracketed = "-{a}(x + {b}) = {other}"
