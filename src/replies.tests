@@ -185,8 +185,7 @@ fn expect_practice(operation: Char, side: Str, changed: Str, other: Str, earlier
       expect (good, wrong, remark.contains("only one side")) == (good, wrong, true)
 
       exercise = set else panic("a slip starts practice")
-      numbers = exercise.split_in(ascii_set("x/-= ")).filter_map(word => word.to_int())
-      [a, b] = numbers else panic("one step has two numbers")
+      (a, b) = numbers_in(exercise)
       (form, answer) = match operation {
         '*' => ("x/{a} = {b}", b * a)
         '/' => ("{a}x = {b}", b / a)
@@ -272,6 +271,28 @@ test "however often a slip is made, its practice keeps its form and has another 
     expect course.form_of(exercise) == "-nx = n"
     expect not say(edit learner, "SKIP").contains(" gives x = -3.")
   }
+}
+
+const crossed = "crossed the = but kept its sign. It must change sign."
+
+// Returns the a and b of a practice in one step, such as x - a = b.
+fn numbers_in(exercise: Str) -> (Int, Int) {
+  [a, b] = exercise.split_in(ascii_set("x/+-= ")).filter_map(word => word.to_int())
+    else panic("one step has two numbers")
+  (a, b)
+}
+
+test "a pupil who kept a minus has to add in their practice, and can't pass it by subtracting" {
+  (question, sent, term, answer) =
+    each((3, "5x = 33 - 2", "-2", 7), (4, "6x = 20 - 4", "-4", 4), (11, "3 = 12 - 3x", "-3x", -3))
+  var learner = at_question(question)
+  told = say(edit learner, sent)
+  (a, b) = numbers_in(practice_in(told))
+  expect told == "Check the {term}: it {crossed} Practice first: x - {a} = {b}"
+  expect b + a != answer
+  expect say(edit learner, "x = {b} - {a}")
+    == "Check the -{a}: it {crossed} Practice, go on from: x - {a} = {b}"
+  expect say(edit learner, "x = {b + a}").starts_with("Correct! Back to Q{question}.")
 }
 
 test "a raised dot between digits is refused, and elsewhere means times" {
