@@ -295,6 +295,39 @@ test "a pupil who kept a minus has to add in their practice, and can't pass it b
   expect say(edit learner, "x = {b + a}").starts_with("Correct! Back to Q{question}.")
 }
 
+// Each is a way to write a term that's positive once collected.
+fn positive_terms(a: Factor) -> List<Text> {
+  ["{a}", "{a}.5", "2*{a}", "(10 - {a})", "{a}x", "x/{a}", "-(-{a}x)", "{a}(x - 1)", "-(1 - {a}x)"]
+}
+
+test "whatever term keeps its sign, the practice takes the operation that it needed" (
+  a: Factor,
+  earlier: u8,
+) {
+  var start = Pupil()
+  for _ in 0..earlier % 8 {
+    for text in ["5x = 47", "SKIP"] { _ = say(edit start, text) }
+  }
+
+  sign = each("+", "-")
+  for term in positive_terms(a) {
+    total = working.read_line("100(7) {sign} {term.replace("x", "(7)")} = 0").equation.left
+    (side, moved) = ("100x {sign} {term}", "{total} {sign} {term}")
+    for (good, wrong) in [
+      ("{side} = {total}", "100x = {moved}"),
+      ("{total} = {side}", "{moved} = 100x"),
+    ] {
+      var learner = copy start
+      expect say(edit learner, good).starts_with("Good.")
+      told = say(edit learner, wrong)
+      (m, n) = numbers_in(practice_in(told))
+      expect (wrong, told.cut_text(" {crossed} ").1)
+        == (wrong, some("Practice first: x {sign} {m} = {n}"))
+      expect 1 <= m <= 9 and 1 <= n <= 9
+    }
+  }
+}
+
 test "a raised dot between digits is refused, and elsewhere means times" {
   refusal = "Use . for a decimal point, as in 2.5. For times, use *, as in 2*5."
   var learner = at_question(15)
