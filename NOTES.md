@@ -33,6 +33,7 @@
 - A slip in removing brackets is looked for in one bracket of each term, and not in a bracket inside that.
 - In the last step, x counts as divided by a number only in a term such as `x/3` or `0.5x`. In `2.5x` or `2x/3` it counts as multiplied.
 - If only one side was multiplied, by more than 1 ignoring the sign, the practice is `x/a = b`. For any other factor it's `ax = b`. Both a and b are small whole numbers, a is at least 2, and the answer is whole. If adding or subtracting a term on one side gives the line too, as in `x = 14` from `x + x = 14`, it's `x - a = b`.
+- If the term that kept its sign is negative once collected, the practice is `x - a = b`, and otherwise it's `x + a = b`. Both a and b are small positive whole numbers. That holds for x terms too, and whether or not the reply names the term. A bracket that holds x has the sign of its x term, so `2(9 - x)` is negative. If a number and an x term both kept their signs, the number decides.
 - Outside the slip of changing one side, multiplying and dividing count as one operation (rule 7). So a term that's missed in dividing gets `x/2 + 1 = b`, and a bracket that's half divided gets `2(x + a) = b`.
 - A practice that would have its problem's solution gets other small whole numbers, in the same form. A pupil who's already saved keeps the practice that they're on, even if it has that solution.
 - A slip during practice is named, but starts no second detour.

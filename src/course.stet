@@ -80,6 +80,7 @@ fn draw_practice(diagnosis: Diagnosis, earlier: Size, draw: Draw) -> Exercise {
   b = rng.between(1, 3)
   match diagnosis.slip {
     :minus_lost => "-{a}x = {a * x}"
+    :sign_kept if diagnosis.term.is_negative() => "x - {b} = {x}"
     :sign_kept => "x + {b} = {x + b}"
     :one_side_only => match diagnosis.scaling {
       some(:multiplied) => "x/{a} = {x}"

@@ -32,6 +32,7 @@ fn diagnoses() -> List<Diagnosis> {
   term = linear.number(Fraction(1))
   Scaling.all.map(scaling => Diagnosis { slip: :one_side_only, term, scaling })
     + Slip.all.map(slip => Diagnosis { slip, term, scaling: none })
+    + [Diagnosis { slip: :sign_kept, term: term.negated(), scaling: none }]
 }
 
 // Returns the usual practice, and the one for a pupil whose problem has its solution.

@@ -86,8 +86,7 @@ fn step_between_simple_sides(left: Linear, right: Linear) -> Step {
 
 // The term is an x term or a number.
 fn remove(term: Linear) -> Step {
-  is_negative = term.coefficient.is_negative() or term.constant.is_negative()
-  if is_negative { :add(term.negated()) } else { :take_away(term) }
+  if term.is_negative() { :add(term.negated()) } else { :take_away(term) }
 }
 
 pub fn Step.words(self) -> Text {

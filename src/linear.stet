@@ -34,6 +34,11 @@ pub fn Linear.has_x(self) -> Bool { not @coefficient.is_zero() }
 
 pub fn Linear.is_zero(self) -> Bool { @coefficient.is_zero() and @constant.is_zero() }
 
+// Whether it's shown with a minus in front, as -2 and -3x + 6 are.
+pub fn Linear.is_negative(self) -> Bool {
+  if @has_x() { @coefficient.is_negative() } else { @constant.is_negative() }
+}
+
 pub fn Linear.value_at(self, x: Fraction) -> Fraction { @coefficient.times(x).plus(@constant) }
 
 pub fn Linear.x_part(self) -> Linear {

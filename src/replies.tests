@@ -230,13 +230,14 @@ test "whatever is done to only one side, the practice is one step of that operat
 }
 
 test "if a sign slip gives the line too, it's named in place of a change to one side" {
-  (side, changed, other) = each(("x - 14", "x", "-7"), ("-x + 14", "-x", "7"))
+  (side, changed, other, exercise) =
+    each(("x - 14", "x", "-7", "x + 1 = 5"), ("-x + 14", "-x", "7", "x - 1 = 4"))
   for (good, same_way, turned) in [
     ("{side} = {other}", "{changed} = {other}", "{other} = {changed}"),
     ("{other} = {side}", "{other} = {changed}", "{changed} = {other}"),
   ] {
-    expect last_reply(1, [good, same_way]).ends_with("Practice first: x - 1 = 4")
-    expect last_reply(1, [good, turned]).ends_with("Practice first: x + 1 = 5")
+    expect last_reply(1, [good, same_way]).ends_with("both sides. Practice first: x - 1 = 4")
+    expect last_reply(1, [good, turned]).ends_with("{crossed} Practice first: {exercise}")
   }
 }
 
@@ -358,7 +359,7 @@ test "a term that nobody wrote isn't named" {
   expect last_reply(15, ["4x - 1 = 28"]) == "{one_side} Practice first: x/3 = 4"
   expect last_reply(9, ["x + 2 = 16"]) == "{one_side} Practice first: 3x = 12"
   expect last_reply(15, ["2x = 27.5"])
-    == "Check that line: a term crossed the = but kept its sign. It must change sign. Practice first: x + 1 = 5"
+    == "Check that line: a term crossed the = but kept its sign. It must change sign. Practice first: x - 1 = 4"
 
   // These have a -8 and a 2 1/2, which aren't an 8 and a 21/2.
   expect last_reply(9, ["4(x + 2) = 16 - 8"]).starts_with(one_side)
