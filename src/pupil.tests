@@ -106,3 +106,10 @@ test "a pupil who was saved in a practice with their problem's answer keeps it" 
     == "Q4: 6x - 4 = 20. Practice, go on from: x + 1 = 5"
   expect learner.receive("x = 4") is :on_practice(:solved)
 }
+
+test "a line that's already saved is quoted so that it's good when it's sent back" {
+  problem = Work { exercise: "5x + 6 = 41", last_good: "x = 56 / 4/2" }
+  var learner = Pupil { question: 1, problem }
+  told = replies.reply("REPEAT", :asked_to_repeat, learner)
+  expect learner.receive(replies.quote_in(told)) is :on_problem(:good_step)
+}

@@ -118,6 +118,25 @@ test "a pupil who divides by a fraction is marked as a teacher would mark them" 
     == "Check the 2x: x is multiplied by a number. Divide to undo that."
 }
 
+pub fn quote_in(reply: Str) -> Text {
+  reply.cut_text(" on from: ").1 else panic("a line is quoted")
+}
+
+test "a good line's quote is good when it's sent back" {
+  sent = each("x = 56 ÷ 4÷2", "x + 4/ 2÷2 = 8", "x = 20 1 ÷ 2÷3 + 1/6", "6 ÷ 1/2. x -1 = 83")
+  var learner = Pupil()
+  told = say(edit learner, sent)
+  expect told.starts_with("Good. Go on from: ")
+  expect say(edit learner, quote_in(told)) == told
+}
+
+test "a quote that already means the same keeps its spelling, and what's typed keeps its meaning" {
+  expect last_reply(1, ["x = 14÷4/2"]) == "Good. Go on from: x = 14/(4/2)"
+  expect last_reply(1, ["x = 56 ÷ 8÷1"]) == "Good. Go on from: x = 56 / 8/1"
+  expect last_reply(1, ["(5.) x + 1 = 72 / 2"]) == "Good. Go on from: (5.) x + 1 = 72 / 2"
+  expect last_reply(1, ["x = 56 / 4/2"]) == "{not_quite} Go on from: 5x + 6 = 41"
+}
+
 test "a bracket of numbers isn't named by its total" {
   half_expanded = "Check that line: the number outside a bracket acts on every term inside."
   expect remark_on("x = (41 - 6)/5", "x = 41 - 6/5") == half_expanded
