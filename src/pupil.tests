@@ -5,6 +5,7 @@ import ./slips { Diagnosis }
 type Move =
   | make_slip(Slip, u8)
   | scale(u8)
+  | divide_twice(u8)
   | add_x_term(i8)
   | answer
   | command(Command)
@@ -28,6 +29,7 @@ fn text_for(move: Move, work: Work) -> Text {
       "{outcome.left} = {outcome.right}"
     }
     :scale(factor) => "-{factor}({left}) = ({right})(-{factor})"
+    :divide_twice(divisor) => "({left})/{divisor}/2 = ({right}) ÷ {divisor}÷2"
     :add_x_term(count) => "{left} + {count}x = {right} + {count}x"
     :answer => "x = {line.equation.solution() else panic("a good line has a solution")}"
     :command(command) => command.name
@@ -112,4 +114,43 @@ test "a line that's already saved is quoted so that it's good when it's sent bac
   var learner = Pupil { question: 1, problem }
   told = replies.reply("REPEAT", :asked_to_repeat, learner)
   expect learner.receive(replies.quote_in(told)) is :on_problem(:good_step)
+}
+
+// Returns the two sides of a text as it's read from a pupil, or why it's refused.
+fn sides_sent(text: Str) -> Text {
+  line = working.read_line(text) catch reason { return reason.name }
+  "{line.equation.left} = {line.equation.right}"
+}
+
+const pieces: List<Text> = ["÷2", " ÷ 4", "/3", " /2.", "/ -4", "/1", "/(5)", " 1", "·2", " x -1"]
+
+// Tries every way to add up to that many pieces to the side.
+fn send_quotes_back(side: Str, more: Int) {
+  if more > 0 {
+    for piece in pieces { send_quotes_back("{side}{piece}", more - 1) }
+  }
+
+  typed = "{side} = x"
+  line = working.read_line(typed) catch _ { return }
+  learner = Pupil { question: 1, problem: Work { exercise: "5x + 6 = 41", last_good: line.text } }
+  quoted = replies.quote_in(replies.reply("REPEAT", :asked_to_repeat, learner))
+  expect (typed, sides_sent(quoted)) == (typed, sides_sent(typed))
+  expect (typed, quoted == line.text) == (typed, sides_sent(line.text) == sides_sent(typed))
+}
+
+test "every short line's quote has its two sides, and is respelled only if it has to be" {
+  send_quotes_back("8", 4)
+}
+
+test "whatever the reply, the line that it says to go on from is good when it's sent back" (
+  moves: List<Move>,
+) {
+  var learner = Pupil()
+  for move in moves {
+    text = text_for(move, learner.current_work())
+    event = learner.receive(text)
+    quoted = replies.reply(text, event, learner).cut_text(" on from: ").1 else continue
+    var echoing = copy learner
+    expect echoing.receive(quoted) is :on_problem(:good_step) | :on_practice(:good_step)
+  }
 }
