@@ -19,6 +19,7 @@
 13. Showing a check changes nothing about how my line is marked, where I go on from, or when I get a hint.
 14. A new practice never has my problem's answer.
 15. I'm only told that a term crossed the `=` if that gives my line as written, or turned round as README.md says.
+16. A line that I'm told to go on from is never called wrong, or a slip, when I send it back.
 
 ## Other rules
 - Pupils don't connect themselves. An SMS gateway signs in with its token and relays their texts, each on a line with its phone number.
@@ -46,6 +47,7 @@
 - A line that's refused changes nothing and starts no practice. If it has a fault in its form too, such as no `=`, the reply is about that fault and not about its `·` or its spaced x.
 - Any kind of space is a space, a hyphen or a dash is a minus, and invisible characters are ignored. A character such as `½` is refused.
 - `6 ÷ 1/2` and `6 / 1/2` divide 6 by a half, and are written back as `6 / (1/2)`. Those brackets count toward a line's 1,000 characters. Other divisions go from left to right, as in `6/1/2` and `6 ÷ 1 ÷ 2`.
+- A line is quoted as it's saved, unless that wouldn't have the same two sides, once collected, when it's sent back. Then it loses the spaces beside each `/`, so `x = 56 ÷ 4÷2` is quoted as `x = 56/4/2`. An x that the added brackets would make look like times loses the space before it, as in `6 / (1/2.)x -1`. Whether a line is too long to quote goes by its saved spelling. A saved line that's now refused, such as `5 x (2) = 70`, may be refused when it's sent back.
 - `x = 5/2`, `x = 2.5` and `x = 2 1/2` each finish a problem. `x = 10/4` is only a good step.
 - Everyone gets the same problems in the same order: two on each of eight topics, which then come round again with new numbers.
 - SKIP gives the answer of the exercise that's left, in lowest terms.

@@ -53,7 +53,7 @@ The proofs start once a line's characters have been read, and stop before a repl
 A pupil's *exercise* is their practice if they have one, and otherwise their problem. Their *last good line* is their latest good step in it, or at first the exercise itself.
 
 - **Marking.** A reply begins "Good." or "Correct!" exactly when the line has one solution, and it's the exercise's. A line that has been read is refused exactly when it multiplies x by x, divides by x or 0, or was found to have a `·` or an x with two meanings.
-- **The last good line.** A good step becomes the last good line, and that never has another solution than its exercise. That's proved of the line as it's saved. It isn't proved that the line a reply quotes means the same when it's sent back, and REVIEWS.md has a case where it doesn't.
+- **The last good line.** A good step becomes the last good line, and that never has another solution than its exercise. That's proved of the line as it's saved. Its quote is checked on every call, below.
 - **Exact numbers.** Turning a decimal's digits into a fraction, multiplying out, collecting terms and solving are exact at any size.
 - **Slips.** A reply names a slip only if making it on the last good line gives both sides of the line that was sent, once their terms are collected. A term that it names is the one that the slip was made on, and was found in the last good line or the pupil's text. No term is said to have crossed the `=` if its kind, x terms or numbers, is on each side just as before, or if that needs the line turned round when x hasn't changed sides. If the search finds a slip, the reply names one, but that it finds them is only tested. src/meanings.stet defines each slip.
 - **Practice.** A slip that's named in the problem starts a practice, and only solving or skipping that ends it. Nothing in between changes the problem or its last good line. The reply that ends it gives the question's number and that line, or the problem itself if the line can't be quoted in 40 characters. If only one side was changed, the operation that's chosen for practice is one that gives the pupil's line. That the practice uses it is only tested.
@@ -70,11 +70,14 @@ Before a hint is given, its line is read back. It must have the exercise's solut
 
 A new practice never has its problem's solution. If the first one that's drawn has it, a spare is checked and set in its place. The text would fail if the spare had it too, and that it never does is only tested.
 
+Before a line is quoted, the quote is read as if the pupil had sent it, and must have the last good line's two sides. If it doesn't, it's respelled and checked again, and the text would fail if that didn't either. It's proved from this that a quote that's sent back still has the exercise's solution, unless it's refused.
+
 ## What's only tested
 - Reading the pupil's characters, and finding a `·` or an x with two meanings. Short lines are compared with a second reader, and long drawn ones with Python's fractions.
 - That the search finds each slip, within the limits in NOTES.md, and which factors it tries. The definitions of the two slips in multiplying part of a line allow any factor.
 - The words for each slip, how a term is written in a reply, and finding that term in a line.
 - That a practice exercise is about its slip and its operation, and that adding or subtracting comes first if it gives the line too.
+- That a quote is respelled only if it has to be, that one respelling is enough, and that a new line's quote isn't refused.
 - Which step is next, its words, and how its line is spelled. Also that repeating HINT reaches the last step, and that no other step is held back. Hints on drawn lines are compared with a model in Python.
 - That a number in an answer, a hint or a check is written correctly, in lowest terms or as an exact decimal.
 - That a check is shown whenever it fits, and its wording: where each number goes, and when it has decimals and "Don't round". Checks of drawn answers are compared with a model in Python.

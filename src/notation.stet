@@ -167,6 +167,14 @@ fn eat_numeral(edit input: Scanner) -> Bool {
   not numeral.is_empty() and input.eat(numeral)
 }
 
+// Takes the spaces from beside each /, so that `respell` finds no fraction to divide by.
+pub fn close_up_divisions(line: Str) -> Text { line.split('/').map(part => part.trim()).join("/") }
+
+// Respelling 6 ÷ 1/2. x -1 puts a bracket before its x, which would then be refused as "times".
+pub fn close_up_x(line: Str) -> Text {
+  if ambiguity(line) is none { line } else { line.replace(".) x", ".)x") }
+}
+
 // Says why, if what was typed has two likely meanings. `parse` can't refuse these, since it also
 // reads saved lines, and earlier versions saved some such as 5 x (2) = 70.
 pub fn ambiguity(typed: Str) -> Unreadable? {

@@ -10,16 +10,17 @@ import ./notation { Unreadable }
 import ./pupil { Event, Pupil, Work }
 import ./slips { Diagnosis, Slip }
 import ./sms { Message }
+import ./working
 
 type Remark = Text where sms.fits(it, 106)
 type Prompt = Text where sms.fits(it, 52)
 
 const changes_answer = "Not quite: that changes the answer. Check your arithmetic, and don't round."
 
-// Whether the text ends with the last good line, or with the exercise if that's too long to quote.
+// Whether the text ends by quoting the last good line, or with the exercise if that's too long.
 pub spec fn ends_at(text: Str, lead: Str, work: Work, room: Int) -> Bool {
   if sms.fits(work.last_good, room) {
-    text.ends_with("{lead} from: {work.last_good}")
+    text.ends_with("{lead} from: {working.quote(work.last_good)}")
   } else {
     text.ends_with("{lead} solving: {work.exercise}")
   }
@@ -135,7 +136,11 @@ fn Style.write(self, number: Fraction) -> Text {
 fn resume(learner: Pupil) -> Prompt {
   go_on = if learner.practice is none { "Go on" } else { "Practice, go on" }
   work = learner.current_work()
-  Prompt.of("{go_on} from: {work.last_good}") else "{go_on} solving: {work.exercise}"
+  if Prompt.of("{go_on} from: {work.last_good}") is none {
+    return "{go_on} solving: {work.exercise}"
+  }
+
+  Prompt.of("{go_on} from: {working.quote(work.last_good)}") else panic("a quote only loses spaces")
 }
 
 // A term is left out if the pupil didn't write it that way, or it's too long to quote. So is a

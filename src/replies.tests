@@ -1,6 +1,5 @@
 import ./course { Exercise }
 import ./linear { Linear }
-import ./working
 
 fn say(edit learner: Pupil, text: Str) -> Message {
   event = learner.receive(text)
@@ -128,6 +127,13 @@ test "a good line's quote is good when it's sent back" {
   told = say(edit learner, sent)
   expect told.starts_with("Good. Go on from: ")
   expect say(edit learner, quote_in(told)) == told
+}
+
+test "a line that needs a new spelling is quoted just when its saved one fits" {
+  size = each(40, 41)
+  zeros = "0".repeat(size - "x = 56 / 4/2".size)
+  go_on = if size == 40 { "from: x = {zeros}56/4/2" } else { "solving: 5x + 6 = 41" }
+  expect last_reply(1, ["x = {zeros}56 ÷ 4÷2"]) == "Good. Go on {go_on}"
 }
 
 test "a quote that already means the same keeps its spelling, and what's typed keeps its meaning" {

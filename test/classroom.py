@@ -200,6 +200,8 @@ def work_through_course(number):
                 continue
             expected = "Good." if is_good else ("Not quite", "That's true whatever x is")
             assert reply.startswith(expected), (line, reply)
+            if "Go on from: " in reply:
+                assert pupil.say(reply.split("Go on from: ")[1]).startswith("Good."), (line, reply)
         reply = pupil.say(f"x = {answer}")
         assert reply.startswith("Correct!"), reply
 

@@ -113,3 +113,28 @@ proof fn no_lone_root(equation: Equation, x: Ratio) {
 
   prove equation.holds_at(x) == equation.holds_at(next)
 }
+
+// ## Lines with the same two sides
+
+proof fn same_terms_agree(side: Linear, same: Linear, x: Ratio) {
+  require side.has_terms_of(same), x.is_defined()
+  claim side.at(x).equals(same.at(x))
+
+  (a, same_a) = (side.coefficient.exact(), same.coefficient.exact())
+  ratio.products_agree(a, x, same_a, x)
+  ratio.sums_agree(a.times(x), side.constant.exact(), same_a.times(x), same.constant.exact())
+}
+
+pub proof fn same_sides_share_solution(line: Equation, same: Equation, other: Equation) {
+  require same.left.has_terms_of(line.left), same.right.has_terms_of(line.right)
+  require line.shares_solution_with(other)
+  claim same.shares_solution_with(other)
+
+  prove every x: Ratio {
+    if x.is_defined() { same.holds_at(x) == line.holds_at(x) }
+  } by {
+    same_terms_agree(same.left, line.left, x)
+    same_terms_agree(same.right, line.right, x)
+    ratio.comparisons_agree(same.left.at(x), same.right.at(x), line.left.at(x), line.right.at(x))
+  }
+}
