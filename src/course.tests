@@ -13,6 +13,12 @@ test "every problem has one solution, and takes some work" (number: QuestionNumb
   expect needs_solving(problem(number))
 }
 
+test "Q32 has its topic's form, and isn't Q15 again" {
+  expect problem(15) == "(4x - 1)/2 = 28"
+  expect problem(32) != problem(15)
+  expect form_of(problem(32)) == "(nx - n)/n = n" and problem(32).contains("x - 1)/")
+}
+
 // Writes each number as n, to leave an exercise's form.
 pub fn form_of(exercise: Str) -> Text {
   var form = ""
