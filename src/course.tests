@@ -13,6 +13,21 @@ test "every problem has one solution, and takes some work" (number: QuestionNumb
   expect needs_solving(problem(number))
 }
 
+fn problems_up_to(last: Size) -> List<Exercise> {
+  List.filled_by(last, at => problem(QuestionNumber(at + 1)))
+}
+
+test "the first 200 problems all differ, and each has its topic's form" {
+  set = problems_up_to(200)
+  var repeats = List<Int>()
+  for at, exercise in set {
+    if set[..at].has(exercise) { repeats.push(at + 1) }
+    expect form_of(exercise) == form_of(set[at % 16])
+  }
+
+  expect repeats == []
+}
+
 test "Q32 has its topic's form, and isn't Q15 again" {
   expect problem(15) == "(4x - 1)/2 = 28"
   expect problem(32) != problem(15)
