@@ -49,7 +49,7 @@
 - `6 ÷ 1/2` and `6 / 1/2` divide 6 by a half, and are written back as `6 / (1/2)`. Those brackets count toward a line's 1,000 characters. Other divisions go from left to right, as in `6/1/2` and `6 ÷ 1 ÷ 2`.
 - A line is quoted as it's saved, unless that wouldn't have the same two sides, once collected, when it's sent back. Then it loses the spaces beside each `/`, so `x = 56 ÷ 4÷2` is quoted as `x = 56/4/2`. An x that the added brackets would make look like times loses the space before it, as in `6 / (1/2.)x -1`. Whether a line is too long to quote goes by its saved spelling. A saved line that's now refused, such as `5 x (2) = 70`, may be refused when it's sent back.
 - `x = 5/2`, `x = 2.5` and `x = 2 1/2` each finish a problem. `x = 10/4` is only a good step.
-- Everyone gets the same problems in the same order: two on each of eight topics, which then come round again with new numbers.
+- Everyone gets the same problems in the same order: two on each of eight topics, which then come round again. A pupil who's already saved keeps the problem that they're on, even if its number now has another.
 - SKIP gives the answer of the exercise that's left, in lowest terms.
 
 ### Hints

@@ -2,6 +2,8 @@
 
 A TCP server that tutors pupils in linear equations by text message. A pupil sends one line of working at a time, and any linear equation with the same solution is a good step. If a known slip would give a wrong line, the tutor names it, sets a small exercise on it, and then returns to the problem. A pupil who's stuck gets a hint, and can then see the step done. A wrong answer is put into the exercise, to show why it's wrong.
 
+The problems' topics come round again with new numbers. The first 200 problems all differ, but later ones may repeat.
+
 ## Running it
 Build it with `stet build`, and start it with a token for your SMS gateway:
 
@@ -81,6 +83,6 @@ Before a line is quoted, the quote is read as if the pupil had sent it, and must
 - Which step is next, its words, and how its line is spelled. Also that repeating HINT reaches the last step, and that no other step is held back. Hints on drawn lines are compared with a model in Python.
 - That a number in an answer, a hint or a check is written correctly, in lowest terms or as an exact decimal.
 - That a check is shown whenever it fits, and its wording: where each number goes, and when it has decimals and "Don't round". Checks of drawn answers are compared with a model in Python.
-- Telling a finished answer from a good step, and that each exercise has one solution.
+- Telling a finished answer from a good step, that each exercise has one solution, and that the first 200 problems differ.
 - That the right token signs in and no other does, and that confirmed work survives a crash or a power failure.
 - That a text gets a reply at all, since the proofs are about calls that return. It's checked at run time that a saved line can still be read. If one couldn't, the text would change nothing, and the gateway's connection would be reset with no reply to that text or those behind it.

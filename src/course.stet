@@ -27,10 +27,13 @@ const problems_per_topic = 2
 
 pub type QuestionNumber = u32 where it >= 1
 
+// Their own seeds would repeat an earlier problem. With other seeds, the first 200 all differ.
+const redrawn: List<QuestionNumber> = [32, 49, 98, 113, 165, 181, 192]
+
 pub fn problem(number: QuestionNumber) -> Exercise {
   claim never panics  // So whatever numbers are drawn, it fits an Exercise.
 
-  var rng = random.new(number)
+  var rng = random.new(if redrawn.has(number) { -Int(number) } else { Int(number) })
   x = rng.between(2, 9)
   a = rng.between(3, 6)
   b = rng.between(1, 9)

@@ -1,3 +1,5 @@
+import codec
+import sha256
 import ./linear { Equation }
 import ./slips { Scaling, Slip }
 import ./working
@@ -32,6 +34,15 @@ test "Q32 has its topic's form, and isn't Q15 again" {
   expect problem(15) == "(4x - 1)/2 = 28"
   expect problem(32) != problem(15)
   expect form_of(problem(32)) == "(nx - n)/n = n" and problem(32).contains("x - 1)/")
+}
+
+// The digest is of the others as they've always been set, one on each line.
+test "only seven of the first 2,000 problems were redrawn" {
+  expect problem(34) == "4x + 5 = 33"
+  var others = problems_up_to(2000)
+  for number in [192, 181, 165, 113, 98, 49, 32] { _ = others.remove(number - 1) }
+  expect codec.hex(sha256.sha256(others.join("\n")))
+    == "e8daba27260816d237301a17e61b9e55af9435a328912928408f1bf796dc1720"
 }
 
 // Writes each number as n, to leave an exercise's form.

@@ -154,3 +154,10 @@ test "whatever the reply, the line that it says to go on from is good when it's 
     expect echoing.receive(quoted) is :on_problem(:good_step) | :on_practice(:good_step)
   }
 }
+
+test "a pupil who was saved on a problem that's been redrawn keeps it" {
+  var learner = Pupil { question: 32, problem: Work("(4x - 1)/2 = 28") }
+  expect replies.reply("REPEAT", learner.receive("REPEAT"), learner)
+    == "Q32: (4x - 1)/2 = 28. Go on from: (4x - 1)/2 = 28"
+  expect learner.receive("x = 57/4") is :on_problem(:solved)
+}
