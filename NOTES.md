@@ -1,7 +1,7 @@
 # Notes
 
 ## Open questions
-- **How should a check in decimals write a side whose decimal never ends?** It can't be rounded (rule 2), so that side alone is a fraction, and the pupil's number stays a decimal. `x = 0.5` in `x/3 = 4` gets "put x = 0.5 in x/3 = 4. The left is 1/6, but the right is 4. Don't round."
+None.
 
 ## Rules that must always hold
 1. If my line can be read, and is a linear equation with the same solution, it's accepted, whatever method I used. No other line is.
@@ -75,5 +75,5 @@
 ### Checks
 - The first "Not quite" on a last good line shows a check, if the line has the form of a finished answer. The check puts the pupil's number into the problem or the practice as it was set, and gives both sides. It doesn't count as giving a hint's words.
 - Its three numbers are in lowest terms, as SKIP writes them.
-- If the pupil wrote a decimal that isn't whole, each is an exact decimal if it has one, with a digit before the point and no trailing zeros. "Don't round." follows.
+- If the pupil wrote a decimal that isn't whole, each is an exact decimal if it has one, with a digit before the point and no trailing zeros. "Don't round." follows. Only a side whose decimal never ends is a fraction, so `x = 0.5` in `x/3 = 4` gets "The left is 1/6, but the right is 4."
 - A check is shown only if it fits in one message with the usual prompt (rule 5). One that's too long in decimals is tried in fractions, still with "Don't round.". If it doesn't fit either way, the reply is "Not quite: that changes the answer." and the rest, as for any other line.

@@ -1,4 +1,5 @@
 # Reviews
+The four bugs below have been fixed. So have two of the things for the owner to decide: the sign practice that always moved an added number, and the practice that had the problem's answer.
 
 ## 2027-01-08, at a9a30be
 Two small bugs were found. Neither loses work.
