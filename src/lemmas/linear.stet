@@ -119,10 +119,6 @@ proof fn no_lone_root(equation: Equation, x: Ratio) {
 proof fn same_terms_agree(side: Linear, same: Linear, x: Ratio) {
   require side.has_terms_of(same), x.is_defined()
   claim side.at(x).equals(same.at(x))
-
-  (a, same_a) = (side.coefficient.exact(), same.coefficient.exact())
-  ratio.products_agree(a, x, same_a, x)
-  ratio.sums_agree(a.times(x), side.constant.exact(), same_a.times(x), same.constant.exact())
 }
 
 pub proof fn same_sides_share_solution(line: Equation, same: Equation, other: Equation) {
@@ -135,6 +131,5 @@ pub proof fn same_sides_share_solution(line: Equation, same: Equation, other: Eq
   } by {
     same_terms_agree(same.left, line.left, x)
     same_terms_agree(same.right, line.right, x)
-    ratio.comparisons_agree(same.left.at(x), same.right.at(x), line.left.at(x), line.right.at(x))
   }
 }

@@ -8,11 +8,6 @@ pub proof fn comparisons_agree(a: Ratio, b: Ratio, same_a: Ratio, same_b: Ratio)
   claim a.equals(b) == same_a.equals(same_b)
 }
 
-pub proof fn sums_agree(a: Ratio, b: Ratio, same_a: Ratio, same_b: Ratio) {
-  require a.equals(same_a), b.equals(same_b)
-  claim a.plus(b).equals(same_a.plus(same_b))
-}
-
 pub proof fn products_agree(a: Ratio, b: Ratio, same_a: Ratio, same_b: Ratio) {
   require a.equals(same_a), b.equals(same_b)
   claim a.times(b).equals(same_a.times(same_b))
