@@ -38,7 +38,7 @@ None.
 - Outside the slip of changing one side, multiplying and dividing count as one operation (rule 7). So a term that's missed in dividing gets `x/2 + 1 = b`, and a bracket that's half divided gets `2(x + a) = b`.
 - A practice that would have its problem's solution gets other small whole numbers, in the same form. A pupil who's already saved keeps the practice that they're on, even if it has that solution.
 - A slip during practice is named, but starts no second detour.
-- A line that's good for the problem, but is sent during practice, is called good and has to be sent again afterward. If a slip in the practice exercise gives that line too, the slip is named instead.
+- A line that's good for the problem, but is sent during practice, is called good and has to be sent again afterward. If a slip in the practice exercise gives that line too, the slip is named instead, even if the line is the problem's right answer.
 - A reply names a term as it is once collected, and only if it's written just so, spaces aside, in the last good line or the line just sent. It must be a whole term, in a bracket or not, or the whole inside of a bracket. A subtracted term counts with its minus. So there's no `x/2` in `0.5x`, no `8` in `16 - 8`, and no `21/2` in `2 1/2`. A bracket that holds only numbers is never named.
 - A reply that names a slip but no term begins "Check that line:", and its words make sense without the term.
 - A line or a term that's too long to quote is left out of the reply, and never cut short.
