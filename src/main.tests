@@ -204,6 +204,19 @@ test "a line with no phone number closes the connection, and the lines after it 
   })
 }
 
+test "a phone number has 7 to 15 digits, and a first text isn't marked" {
+  with_server(() => {
+    for phone in ["+1234567", "+123456789012345"] {
+      expect relay("gateway", phone, "x = 7") == welcome
+      expect relay("gateway", phone, "x = 7") == "Correct! Q2: 5x + 2 = 12"
+    }
+
+    reply = write_bytes("gateway", "AUTH {token}\n+123456 hi\n", 1s)
+    expect reply.bytes() == "OK\nERR bad line\n"
+    expect reply.is_closed()
+  })
+}
+
 test "a shutdown doesn't wait for an idle gateway" {
   with_server(() => {
     expect exchange("gateway", "{amina} hi\n", 1) == "OK\n{amina} {welcome}\n"

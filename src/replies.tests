@@ -754,6 +754,75 @@ test "whatever the slip, its term is named just if the pupil can find it" (
   }
 }
 
+test "a line that's refused is told how to mend it" {
+  for (line, words) in [
+    ("x = 35/5 = 7", "Send one step at a time, with just one = sign."),
+    ("ans x = 7", "Send only the equation, with x as its only letter."),
+    ("5(x + 1 = 40", "Each ( needs a ) on the same side of the = sign."),
+    ("x*x = 49", "Keep it linear: don't multiply x by x, or divide by x. For times, use *."),
+    ("x/0 = 7", "You can't divide by 0."),
+  ] {
+    expect last_reply(1, [line]) == "{words} Go on from: 5x + 6 = 41"
+  }
+}
+
+test "HELP and REPEAT say where the pupil is in practice, even on a line too long to quote" {
+  var learner = Pupil()
+  expect practice_in(say(edit learner, "5x = 47")) == "x + 1 = 5"
+  expect_replies(edit learner, [
+    (
+      "HELP",
+      "Send one equation per text until x is alone. Use * and /. Or send HINT, REPEAT or SKIP. Practice, go on from: x + 1 = 5",
+    ),
+    ("x + 1 + 100000000 = 5 + 100000000", "Good. Practice, go on solving: x + 1 = 5"),
+    ("REPEAT", "Q1: 5x + 6 = 41. Practice, go on solving: x + 1 = 5"),
+  ])
+}
+
+test "a text that's nearly a command isn't obeyed" {
+  go_on = "Go on from: 5x + 6 = 41"
+  refusal = "Send an equation with an = sign, like 2x = 6 or x = 3. Or send HINT. {go_on}"
+  var learner = Pupil()
+  expect_replies(edit learner, [
+    ("hint?", refusal),
+    ("skip..", refusal),
+    ("", refusal),
+    ("HINT", "Hint: take 6 from both sides. Send HINT to see it done. {go_on}"),
+  ])
+}
+
+test "in practice, the problem's answer is named as a slip if a slip there gives it" {
+  var learner = at_question(4)
+  expect practice_in(say(edit learner, "6x = 20 - 4")) == "x - 1 = 4"
+  expect_replies(edit learner, [
+    (
+      "x = 4",
+      "Check the -1: only one side was changed. Do the same to both sides. Practice, go on from: x - 1 = 4",
+    ),
+    ("x = 5", "Correct! Back to Q4. Go on from: 6x - 4 = 20"),
+    ("x = 4", "Correct! Q5: x/5 + 6 = 10"),
+  ])
+}
+
+test "if two slips give the line, the first is named, though the other may have been made" {
+  expect last_reply(78, ["REPEAT"]).starts_with("Q78: 48 - 5(x - 8) = 43.")
+  expect last_reply(78, ["48 - 5x - 8 = 43"])
+    == "Check the 48: only one side was changed. Do the same to both sides. Practice first: x - 1 = 4"
+}
+
+test "a slip is looked for on the last good line, even if that was too long to quote" {
+  var learner = Pupil()
+  expect_replies(edit learner, [
+    ("5x + 6 + 1000000000000000 = 1000000000000041", "Good. Go on solving: 5x + 6 = 41"),
+    ("5x = 41 + 6", "{not_quite} Go on solving: 5x + 6 = 41"),
+  ])
+}
+
+test "a / with spaces round it is a second division, and not a fraction's bar" {
+  expect last_reply(5, ["x/5 = 4", "x = 4 ÷ 1 / 5"])
+    == "Check the x/5: x is divided by a number. Multiply to undo that. Practice first: x/3 = 4"
+}
+
 test "every reply fits in one message" (text: Text, event: Event, learner: Pupil) {
   expect reply(text, event, learner).size <= 160
 }
