@@ -1,9 +1,10 @@
 // Linear expressions and equations, with their terms collected.
 part lemmas/linear
 
+import ./expression { Expression }
 import ./form { Form }
 import ./fraction { Fraction }
-import ./notation { Expression, Unreadable }
+import ./notation { Unreadable }
 import ./ratio { Ratio }
 
 // coefficient * x + constant

@@ -1,8 +1,9 @@
 // How each side of a line is spelled, which decides its next step. An Expression can't say, since
 // it keeps no brackets, and doesn't tell 0.5 from .50.
+import ./expression { Expression }
 import ./fraction { Fraction }
 import ./linear { Linear }
-import ./notation { Expression }
+import ./notation
 import ./terms
 import ./working { Line }
 

@@ -1,9 +1,9 @@
 // Splits a side into the terms that a pupil sees, which are what a slip acts on.
 part lemmas/terms
 
+import ./expression { Expression }
 import ./fraction { Fraction }
 import ./linear { Linear }
-import ./notation { Expression }
 import ./ratio { Ratio }
 import ./working { Line }
 

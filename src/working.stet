@@ -1,7 +1,8 @@
 // One line of a pupil's working.
+import ./expression { Expression }
 import ./fraction { Fraction }
 import ./linear { Equation }
-import ./notation { Expression, Unreadable }
+import ./notation { Unreadable }
 import ./ratio { Ratio }
 
 pub type Line {
