@@ -1,8 +1,9 @@
-// Reads a line of algebra, as a pupil would type it on a phone.
+// Parses a line of algebra, once it's been respelled.
 import scan { Scanner }
-import unicode
+import ./ambiguity
 import ./expression { Expression }
 import ./fraction { Fraction }
+import ./respelling
 
 // This is over six text messages. It bounds the size of numbers and the depth of brackets.
 const max_line_size = 1_000
@@ -20,105 +21,20 @@ pub type Unreadable =
   | not_linear
   | divides_by_zero
 
-// Respells what phones' keyboards produce in the few ASCII characters that `parse` reads.
-pub fn respell(text: Str) -> Text { respell_divisions(tidy(text).replace("·", "*")) }
-
-// Respells all but · and ÷, whose meanings depend on what's beside them.
-fn tidy(text: Str) -> Text {
-  var plain = ""
-  for char in text.chars {
-    if not unicode.is_default_ignorable(char) { plain.push_char(plain_char(char)) }
-  }
-
-  unicode.words(plain).join(" ")
-}
-
-fn plain_char(char: Char) -> Char {
-  match char {
-    '×' => '*'
-    '−' | '\u{2010}'..='\u{2015}' => '-'  // the minus sign, hyphens and dashes
-    '[' | '{' => '('
-    ']' | '}' => ')'
-    else => char.lower_ascii()
-  }
-}
-
-// In 6 ÷ 1/2 and 6 / 1/2, the first sign divides and the second is a fraction's bar. Both become
-// 6 / (1/2), since `parse` takes divisions from left to right.
-fn respell_divisions(line: Str) -> Text {
-  var input = scan.new(line), plain = ""
-  while input.next() is some(char) {
-    is_spaced = plain.ends_with(" ") or input.rest.starts_with(" ")
-    plain.push_char(if char == '÷' { '/' } else { char })
-    if char == '÷' or (char == '/' and is_spaced) {
-      plain.add(input.eat_while(" "))
-      if eat_fraction(edit input) is some(divisor) { plain.add("({divisor})") }
-    }
-  }
-
-  plain
-}
-
-// Consumes two numbers with a / and no space between them, if that's what comes next.
-fn eat_fraction(edit input: Scanner) -> Text? {
-  var ahead = input
-  if not (eat_numeral(edit ahead) and ahead.eat("/") and eat_numeral(edit ahead)) { return none }
-
-  // In 2/3 1/2, the 3 begins a mixed number.
-  if ahead.rest.trim_start().get(0) is some('0'..='9') { return none }
-  start = input.offset()
-  input = ahead
-  input.text_since(start)
-}
-
-fn eat_numeral(edit input: Scanner) -> Bool {
-  if input.eat("-") or input.eat("+") { input.skip_while(" ") }
-  rest = input.rest.trim_suffix(".")  // A line's full stop isn't part of its last number.
-  numeral = rest[..rest.skip(0, digits_and_point)]
-  not numeral.is_empty() and input.eat(numeral)
-}
-
 // Takes the spaces from beside each /, so that `respell` finds no fraction to divide by.
 pub fn close_up_divisions(line: Str) -> Text { line.split('/').map(part => part.trim()).join("/") }
 
 // Respelling 6 ÷ 1/2. x -1 puts a bracket before its x, which would then be refused as "times".
 pub fn close_up_x(line: Str) -> Text {
-  if ambiguity(line) is none { line } else { line.replace(".) x", ".)x") }
-}
-
-// Says why, if what was typed has two likely meanings. `parse` can't refuse these, since it also
-// reads saved lines, and earlier versions saved some such as 5 x (2) = 70.
-pub fn ambiguity(typed: Str) -> Unreadable? {
-  line = tidy(typed)
-  if any_tail(line, begins_with_raised_point) { return :dot_between_digits }
-  if any_tail(line, begins_with_x_for_times) { return :number_after_x }
-  none
-}
-
-fn any_tail(line: [u8], matches: fn([u8]) -> Bool) -> Bool {
-  for at in 0..line.size {
-    if matches(line[at..]) { return true }
-  }
-
-  false
-}
-
-// As in 14·25.
-fn begins_with_raised_point(tail: [u8]) -> Bool {
-  tail is ['0'..='9', ..] and tail[1..].strip_prefix("·") is some(['0'..='9', ..])
-}
-
-// As in 35 x (1/5) and 3 x -1, but not 5 x - 1.
-fn begins_with_x_for_times(tail: [u8]) -> Bool {
-  tail is ['0'..='9' | ')', ' ', 'x', ' ', next, after, ..]
-    and (next == '(' or (next == '-' and after != ' '))
+  if ambiguity.find(line) is none { line } else { line.replace(".) x", ".)x") }
 }
 
 // Whether a line, as typed or as saved, has a term spelled just so apart from spaces. It has to be
 // a whole term, at any depth and with its minus, or the whole inside of a bracket. `term` has no
 // brackets of its own.
 pub fn has_term(line: Str, term: Str) -> Bool {
-  (written, wanted) = (without_spaces(tidy(line).replace("÷", "/")), without_spaces(term))
+  (written, wanted) =
+    (without_spaces(respelling.tidy(line).replace("÷", "/")), without_spaces(term))
   written.contains("({wanted})") or cut_into_terms(written.trim_suffix(".")).has(wanted)
 }
 
@@ -228,7 +144,7 @@ fn parse_factor(edit input: Scanner) -> Expression {
 }
 
 const digits = ascii_set("0123456789")
-const digits_and_point = ascii_set("0123456789.")
+pub const digits_and_point = ascii_set("0123456789.")
 
 fn parse_number(edit input: Scanner) -> Expression {
   word = input.eat_word(digits_and_point)

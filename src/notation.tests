@@ -11,7 +11,7 @@ fn bracketed(expression: Expression) -> Text {
 }
 
 fn reading(text: Str) -> Text {
-  (left, right) = parse(respell(text))
+  (left, right) = parse(respelling.respell(text))
   "{bracketed(left)} = {bracketed(right)}"
 }
 
@@ -35,12 +35,12 @@ test "a line that looks just like a readable one is read" {
   space = each("\u{2009}", "\u{202f}", "\u{3000}")
   unseen = each("", "\u{200b}", "\u{200e}", "\u{feff}")
   hyphen = each("-", "\u{2010}", "\u{2011}", "\u{2012}")
-  expect respell("{unseen}5x{space}= 4{unseen}1 {hyphen} 6{space}") == "5x = 41 - 6"
+  expect respelling.respell("{unseen}5x{space}= 4{unseen}1 {hyphen} 6{space}") == "5x = 41 - 6"
 }
 
 test "a fraction after ÷, or after a / with a space beside it, is one divisor" {
   expect reading("x = 6{each("÷", " ÷ ", " / ", " /", "/ ")}1/2") == "x = (6 / (1 / 2))"
-  expect respell("x ÷ -2/3 + 1 = 6 ÷ 1.5/2.5.") == "x / (-2/3) + 1 = 6 / (1.5/2.5)."
+  expect respelling.respell("x ÷ -2/3 + 1 = 6 ÷ 1.5/2.5.") == "x / (-2/3) + 1 = 6 / (1.5/2.5)."
   expect reading("6 ÷ - 1/2. = x ÷ +1/2") == "(6 / (-1 / 2)) = (x / (1 / 2))"
 }
 

@@ -6,6 +6,7 @@ import ./hints { Hint, Words }
 import ./marking { Mark }
 import ./meanings
 import ./notation { Unreadable }
+import ./respelling
 import ./slips { Slip }
 import ./working { Line }
 
@@ -193,7 +194,7 @@ pub fn Pupil.receive(edit self, text: Str) -> Event {
   }
 
   claim if result is :skipped_problem(answer) | :skipped_practice(answer) {
-    notation.respell(text) is "skip" | "skip."
+    respelling.respell(text) is "skip" | "skip."
       and answer == course.answer(work.exercise)
       and (result is :skipped_problem(_)) == (old @practice is none)
   }
@@ -203,7 +204,7 @@ pub fn Pupil.receive(edit self, text: Str) -> Event {
   spec hint = (old self).next_hint()
   claim if working.read_line(text) fails _ {
     (result is :hinted(_) | :step_taken(_))
-      == (notation.respell(text) is "hint" | "hint." | "?" | "?.")
+      == (respelling.respell(text) is "hint" | "hint." | "?" | "?.")
   }
 
   claim if result is :hinted(given) { given == hint and (not work.has_words or hint.line is none) }
@@ -227,7 +228,7 @@ pub fn Pupil.receive(edit self, text: Str) -> Event {
   // first line. Only those three forget the help that's been given.
   claim match result {
     :on_problem(:good_step) | :on_practice(:good_step) => @question == old @question
-      and @current_work() == Work { exercise: work.exercise, last_good: notation.respell(text) }
+      and @current_work() == Work { exercise: work.exercise, last_good: respelling.respell(text) }
     :step_taken(_) => @question == old @question
       and hint.line is some(line)
       and @current_work() == Work { exercise: work.exercise, last_good: line }
@@ -247,7 +248,7 @@ pub fn Pupil.receive(edit self, text: Str) -> Event {
   claim if (old self).is_on_track() { @is_on_track() }
 
   sent = working.read_line(text) catch reason {
-    word = notation.respell(text).trim_suffix(".")
+    word = respelling.respell(text).trim_suffix(".")
     command = if word == "?" { some(Command.hint) } else { Command.from_name(word) }
     return @obey(command else return :unreadable(reason))
   }

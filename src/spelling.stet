@@ -4,6 +4,7 @@ import ./expression { Expression }
 import ./fraction { Fraction }
 import ./linear { Linear }
 import ./notation
+import ./respelling
 import ./terms
 import ./working { Line }
 
@@ -106,5 +107,5 @@ fn SpelledTerm.multiplied_out(self) -> Text? {
   }
 
   // 8 ÷ 4÷2 is saved as 8 / 4/2. That's 1, but a pupil who sent it back would be sending 4.
-  if notation.respell(@text) == @text { @text } else { notation.without_spaces(@text) }
+  if respelling.respell(@text) == @text { @text } else { notation.without_spaces(@text) }
 }

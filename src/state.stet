@@ -3,10 +3,10 @@ import server/saved_state
 import server/store
 import ./checks { Check }
 import ./meanings
-import ./notation
 import ./protocol { Phone }
 import ./pupil { Pupil, Work }
 import ./replies
+import ./respelling
 import ./slips { Diagnosis }
 import ./sms { Message }
 import ./working
@@ -55,7 +55,7 @@ fn respond(take row: Pupil?, text: Str) -> (Pupil, Message) {
 
   // A step that's called good is in the row that's saved.
   claim if result.1.starts_with("Good.") {
-    result.0.current_work().last_good == notation.respell(text)
+    result.0.current_work().last_good == respelling.respell(text)
   }
 
   // A step that's taken for a pupil leaves them on the same exercise, with its solution still to

@@ -1,9 +1,11 @@
 // One line of a pupil's working.
+import ./ambiguity
 import ./expression { Expression }
 import ./fraction { Fraction }
 import ./linear { Equation }
 import ./notation { Unreadable }
 import ./ratio { Ratio }
+import ./respelling
 
 pub type Line {
   pub readonly text: Text,
@@ -28,21 +30,21 @@ pub proof fn solutions_are_kept(line: Line, x: Ratio) {
 
 // Fails with the reason if what was typed isn't a linear equation, or has two meanings.
 pub fn read_line(typed: Str) -> Line {
-  claim if notation.parse(notation.respell(typed)) returns sides {
+  claim if notation.parse(respelling.respell(typed)) returns sides {
     is_linear = sides.0.is_plainly_linear() and sides.1.is_plainly_linear()
-    succeeds == (is_linear and notation.ambiguity(typed) is none)
+    succeeds == (is_linear and ambiguity.find(typed) is none)
   }
 
   // Its text is all that has to be kept.
   claim if succeeds {
-    result.text == notation.respell(typed) and identical(read_kept_line(result.text), result)
+    result.text == respelling.respell(typed) and identical(read_kept_line(result.text), result)
   }
 
-  text = notation.respell(typed)
+  text = respelling.respell(typed)
   (left, right) = notation.parse(text)
 
   // This comes before any arithmetic, or 1/0·5 would be said to divide by 0.
-  if notation.ambiguity(typed) is some(reason) { fail reason }
+  if ambiguity.find(typed) is some(reason) { fail reason }
   line = collect_sides(text, left, right)
   if line.left.misplaces_x() or line.right.misplaces_x() { fail Unreadable.not_linear }
   line
@@ -87,7 +89,7 @@ pub proof fn quote_stays_good(kept: Str, meant: Line, sent: Line, exercise: Equa
 // Whether the text, once it's respelled, fails to have the kept line's two sides.
 fn is_misread(text: Str, kept: Str) -> Bool {
   meant = read_kept_line(kept).equation catch _ { return false }  // It has no sides to lose.
-  sent = read_kept_line(notation.respell(text)).equation catch _ { return true }
+  sent = read_kept_line(respelling.respell(text)).equation catch _ { return true }
   not (sent.left.equals(meant.left) and sent.right.equals(meant.right))
 }
 
