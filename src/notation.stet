@@ -3,7 +3,6 @@ import scan { Scanner }
 import ./ambiguity
 import ./expression { Expression }
 import ./fraction { Fraction }
-import ./respelling
 
 // This is over six text messages. It bounds the size of numbers and the depth of brackets.
 const max_line_size = 1_000
@@ -29,68 +28,32 @@ pub fn close_up_x(line: Str) -> Text {
   if ambiguity.find(line) is none { line } else { line.replace(".) x", ".)x") }
 }
 
-// Whether a line, as typed or as saved, has a term spelled just so apart from spaces. It has to be
-// a whole term, at any depth and with its minus, or the whole inside of a bracket. `term` has no
-// brackets of its own.
-pub fn has_term(line: Str, term: Str) -> Bool {
-  (written, wanted) =
-    (without_spaces(respelling.tidy(line).replace("÷", "/")), without_spaces(term))
-  written.contains("({wanted})") or cut_into_terms(written.trim_suffix(".")).has(wanted)
-}
+// A text may end in one full stop, which isn't part of its last word or number.
+pub fn without_full_stop(text: Str) -> Str { text.trim_suffix(".") }
 
-// A space between digits stays, since 2 1/2 isn't 21/2.
-pub fn without_spaces(line: Str) -> Text {
-  var joined = ""
-  for word in line.words() {
-    if joined.bytes.last() is some('0'..='9') and word[0].is_digit() { joined.push(' ') }
-    joined.add(word)
-  }
-
-  joined
-}
-
-// A term with a bracket is cut up too, so 3(x-2)/5+1 gives "3(", "x", "-2", ")/5" and "1".
-fn cut_into_terms(line: Str) -> List<Text> {
-  var marked = ""
-  for char in line.chars {
-    follows_value = marked.bytes.last() is some('0'..='9' | '.' | 'x' | ')')
-    if char == ')' or (char is '+' | '-' and follows_value) { marked.push('=') }
-    marked.push_char(char)
-    if char == '(' { marked.push('=') }
-  }
-
-  marked.split('=').map(piece => copy piece.trim_prefix("+"))
+// Returns the text on each side of the =.
+pub fn cut_sides(line: Str) -> (Str, Str) {
+  (left, rest) = without_full_stop(line).cut('=')
+  right = rest else fail Unreadable.no_equals
+  if right.has('=') { fail Unreadable.many_equals }
+  (left, right)
 }
 
 // Returns the two sides of a respelled line.
 pub fn parse(line: Str) -> (Expression, Expression) {
   if line.size > max_line_size { fail Unreadable.too_long }
-  (left, rest) = line.trim_suffix(".").cut('=')
-  right = rest else fail Unreadable.no_equals
-  if right.has('=') { fail Unreadable.many_equals }
+  (left, right) = cut_sides(line)
   if line.bytes.any(byte => byte.is_letter() and byte != 'x') { fail Unreadable.other_letter }
   (parse_side(left), parse_side(right))
 }
 
-fn parse_side(text: Str) -> Expression {
+// Reads a whole side, or any term of one.
+pub fn parse_side(text: Str) -> Expression {
   if text.count("(") != text.count(")") { fail Unreadable.unpaired_bracket }
   var input = scan.new(text)
   side = parse_sum(edit input)
   if input.skip_to_token() is not none { fail Unreadable.garbled }
   side
-}
-
-// Returns the terms of one side of a line that `parse` reads. Each comes with its text, which
-// includes the sign before it.
-pub fn parse_terms(side: Str) -> List<(Text, Expression)> {
-  var input = scan.new(side), terms = List<(Text, Expression)>()
-  while input.skip_to_token() is not none {
-    start = input.offset()
-    term = parse_term(edit input)
-    terms.push((input.text_since(start).trim(), term))
-  }
-
-  terms
 }
 
 fn parse_sum(edit input: Scanner) -> Expression {

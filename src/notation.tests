@@ -1,3 +1,5 @@
+import ./respelling
+
 // Writes an expression with every bracket, to show how it was grouped.
 fn bracketed(expression: Expression) -> Text {
   match expression {
@@ -65,13 +67,6 @@ test "the longest and deepest lines are read" {
   expect reading("{"(".repeat(498)}x{")".repeat(498)}=10") == "x = 10"
   expect reading("{"-".repeat(997)}x=1").ends_with("-x = 1")
   expect reading("x={"1".repeat(999)}") fails :too_long
-}
-
-test "a term is found only whole, with its minus, or as the whole inside of a bracket" {
-  line = "-3X + 2 1/2 − 6 − 4[x + 2(x − 1)] + 7*-8 = +15x ÷ 2 + -9 + 6 ÷ 1/2 + 10."
-  expect has_term(line, each("-3x", "-6", "x", "x - 1", "-1", "15x/2", "-9", "10"))
-  expect not has_term(line, each("3x", "6", "21/2", "2", "-4", "x + 2", "-8", "5x/2", "1/2", "1"))
-  expect not has_term("x + 2 = 9", "x + 2")
 }
 
 // ## A plain reader to compare with

@@ -248,7 +248,7 @@ pub fn Pupil.receive(edit self, text: Str) -> Event {
   claim if (old self).is_on_track() { @is_on_track() }
 
   sent = working.read_line(text) catch reason {
-    word = respelling.respell(text).trim_suffix(".")
+    word = notation.without_full_stop(respelling.respell(text))
     command = if word == "?" { some(Command.hint) } else { Command.from_name(word) }
     return @obey(command else return :unreadable(reason))
   }

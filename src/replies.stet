@@ -11,6 +11,7 @@ import ./pupil { Event, Pupil, Work }
 import ./slips { Diagnosis, Slip }
 import ./sms { Message }
 import ./working
+import ./written_terms
 
 type Remark = Text where sms.fits(it, 106)
 type Prompt = Text where sms.fits(it, 52)
@@ -149,13 +150,13 @@ pub fn explain(diagnosis: Diagnosis, work: Work, sent: Str) -> Remark {
   spec named = "{diagnosis.term}"
   claim result == "Check that line: {broken_rule(diagnosis.slip, false)}"
     or (result == "Check the {named}: {broken_rule(diagnosis.slip, true)}"
-      and (notation.has_term(work.last_good, named) or notation.has_term(sent, named)))
+      and (written_terms.has_term(work.last_good, named) or written_terms.has_term(sent, named)))
 
   (slip, term) = (diagnosis.slip, "{diagnosis.term}")
   is_total = slip is :minus_bracket | :half_expanded and not diagnosis.term.has_x()
   if not is_total
       and Remark.of("Check the {term}: {broken_rule(slip, true)}") is some(remark)
-      and (notation.has_term(work.last_good, term) or notation.has_term(sent, term)) {
+      and (written_terms.has_term(work.last_good, term) or written_terms.has_term(sent, term)) {
     return remark
   }
 

@@ -56,7 +56,7 @@ fn eat_fraction(edit input: Scanner) -> Text? {
 
 fn eat_numeral(edit input: Scanner) -> Bool {
   if input.eat("-") or input.eat("+") { input.skip_while(" ") }
-  rest = input.rest.trim_suffix(".")  // A line's full stop isn't part of its last number.
+  rest = notation.without_full_stop(input.rest)
   numeral = rest[..rest.skip(0, notation.digits_and_point)]
   not numeral.is_empty() and input.eat(numeral)
 }

@@ -1,12 +1,12 @@
 // How each side of a line is spelled, which decides its next step. An Expression can't say, since
 // it keeps no brackets, and doesn't tell 0.5 from .50.
-import ./expression { Expression }
 import ./fraction { Fraction }
 import ./linear { Linear }
 import ./notation
 import ./respelling
 import ./terms
 import ./working { Line }
+import ./written_terms
 
 pub type SpelledSide { text: Text, terms: List<SpelledTerm>, total: Linear }
 
@@ -14,15 +14,18 @@ pub type SpelledSide { text: Text, terms: List<SpelledTerm>, total: Linear }
 data SpelledTerm { text: Text, value: Linear }
 
 pub fn sides_of(line: Line) -> (SpelledSide, SpelledSide) {
-  (left, rest) = line.text.trim_suffix(".").cut('=')
-  right = rest else panic("a Line has two sides")
+  (left, right) = notation.cut_sides(line.text) catch _ { panic("a Line has two sides") }
   (SpelledSide(left, line.equation.left), SpelledSide(right, line.equation.right))
 }
 
 fn SpelledSide.new(text: Str, take total: Linear) -> SpelledSide {
-  parsed = notation.parse_terms(text) catch _ { panic("each side of a Line can be read") }
-  spelled = parsed.map(term => SpelledTerm { text: term.0, value: terms.value_of(term.1) })
-  SpelledSide { text: notation.without_spaces(text), terms: spelled, total }
+  spelled = written_terms.outermost(text).map(term => SpelledTerm(term))
+  SpelledSide { text: written_terms.without_spaces(text), terms: spelled, total }
+}
+
+fn SpelledTerm.new(text: Str) -> SpelledTerm {
+  parsed = notation.parse_side(text) catch _ { panic("each term of a Line can be read") }
+  SpelledTerm { text, value: terms.value_of(parsed) }
 }
 
 // ## Simple sides
@@ -35,7 +38,7 @@ pub fn SpelledSide.is_simple(self) -> Bool {
 }
 
 fn SpelledTerm.is_simple(self) -> Bool {
-  written = notation.without_spaces(@text)
+  written = written_terms.without_spaces(@text)
   if written == "-0" { return false }
   unsigned = written.strip_prefix("+") else written.trim_prefix("-")
   unsigned == "{@value}".trim_prefix("-") or stands_for_fraction(unsigned.trim_suffix("x"))
@@ -46,10 +49,10 @@ const numeral_bytes = ascii_set("0123456789. /")
 // As 2.5 and 2 1/2 do, but not 2.0 or 2 2/4.
 fn stands_for_fraction(numeral: Str) -> Bool {
   if numeral.skip(0, numeral_bytes) < numeral.size { return false }
-  parsed = notation.parse_terms(numeral) catch _ { return false }
+  parsed = notation.parse_side(numeral) catch _ { return false }
   match parsed {
-    [(_, :number(value))] => not value.is_whole()
-    [(_, :mixed_number(value))] => not value.is_whole() and value.is_in_lowest_terms()
+    :number(value) => not value.is_whole()
+    :mixed_number(value) => not value.is_whole() and value.is_in_lowest_terms()
     else => false
   }
 }
@@ -107,5 +110,5 @@ fn SpelledTerm.multiplied_out(self) -> Text? {
   }
 
   // 8 ÷ 4÷2 is saved as 8 / 4/2. That's 1, but a pupil who sent it back would be sending 4.
-  if respelling.respell(@text) == @text { @text } else { notation.without_spaces(@text) }
+  if respelling.respell(@text) == @text { @text } else { written_terms.without_spaces(@text) }
 }
