@@ -1,6 +1,5 @@
 // Parses a line of algebra, once it's been respelled.
 import scan { Scanner }
-import ./ambiguity
 import ./expression { Expression }
 import ./fraction { Fraction }
 
@@ -19,14 +18,6 @@ pub type Unreadable =
   | garbled
   | not_linear
   | divides_by_zero
-
-// Takes the spaces from beside each /, so that `respell` finds no fraction to divide by.
-pub fn close_up_divisions(line: Str) -> Text { line.split('/').map(part => part.trim()).join("/") }
-
-// Respelling 6 ÷ 1/2. x -1 puts a bracket before its x, which would then be refused as "times".
-pub fn close_up_x(line: Str) -> Text {
-  if ambiguity.find(line) is none { line } else { line.replace(".) x", ".)x") }
-}
 
 // A text may end in one full stop, which isn't part of its last word or number.
 pub fn without_full_stop(text: Str) -> Str { text.trim_suffix(".") }

@@ -8,9 +8,9 @@ import ./fraction { Fraction }
 import ./hints { Hint }
 import ./notation { Unreadable }
 import ./pupil { Event, Pupil, Work }
+import ./quoting
 import ./slips { Diagnosis, Slip }
 import ./sms { Message }
-import ./working
 import ./written_terms
 
 type Remark = Text where sms.fits(it, 106)
@@ -21,7 +21,7 @@ const changes_answer = "Not quite: that changes the answer. Check your arithmeti
 // Whether the text ends by quoting the last good line, or with the exercise if that's too long.
 pub spec fn ends_at(text: Str, lead: Str, work: Work, room: Int) -> Bool {
   if sms.fits(work.last_good, room) {
-    text.ends_with("{lead} from: {working.quote(work.last_good)}")
+    text.ends_with("{lead} from: {quoting.quote(work.last_good)}")
   } else {
     text.ends_with("{lead} solving: {work.exercise}")
   }
@@ -141,7 +141,7 @@ fn resume(learner: Pupil) -> Prompt {
     return "{go_on} solving: {work.exercise}"
   }
 
-  Prompt.of("{go_on} from: {working.quote(work.last_good)}") else panic("a quote only loses spaces")
+  Prompt.of("{go_on} from: {quoting.quote(work.last_good)}") else panic("a quote only loses spaces")
 }
 
 // A term is left out if the pupil didn't write it that way, or it's too long to quote. So is a

@@ -1,5 +1,6 @@
 import ./course { Exercise }
 import ./linear { Linear }
+import ./working
 
 fn say(edit learner: Pupil, text: Str) -> Message {
   event = learner.receive(text)

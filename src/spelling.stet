@@ -3,7 +3,7 @@
 import ./fraction { Fraction }
 import ./linear { Linear }
 import ./notation
-import ./respelling
+import ./quoting
 import ./terms
 import ./working { Line }
 import ./written_terms
@@ -105,10 +105,6 @@ pub fn SpelledSide.multiplied_out(self) -> Text {
 
 // This is none if the term is multiplied out and comes to 0.
 fn SpelledTerm.multiplied_out(self) -> Text? {
-  if has_x_in_bracket(@text) {
-    return if @value.is_zero() { none } else { "{@value}" }
-  }
-
-  // 8 ÷ 4÷2 is saved as 8 / 4/2. That's 1, but a pupil who sent it back would be sending 4.
-  if respelling.respell(@text) == @text { @text } else { written_terms.without_spaces(@text) }
+  if not has_x_in_bracket(@text) { return quoting.quote_term(@text) }
+  if @value.is_zero() { none } else { "{@value}" }
 }

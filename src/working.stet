@@ -61,38 +61,6 @@ pub fn reread(text: Str) -> Line {
   read_kept_line(text) catch _ { panic("only readable lines are kept") }
 }
 
-// Writes a kept line for the pupil, who may send it back. What they send is respelled, so a kept
-// 56 / 4/2, which is 7, would come back as 28.
-pub fn quote(kept: Str) -> Text {
-  claim if read_kept_line(kept) returns meant and read_line(result) returns sent {
-    sent.equation.left.has_terms_of(meant.equation.left)
-      and sent.equation.right.has_terms_of(meant.equation.right)
-  }
-
-  usual = notation.close_up_x(kept)
-  if not is_misread(usual, kept) { return usual }
-  closed = notation.close_up_divisions(usual)
-  if is_misread(closed, kept) { panic("a / with no spaces is never respelled") }
-  closed
-}
-
-// So a good line's quote is never wrong when it's sent back.
-pub proof fn quote_stays_good(kept: Str, meant: Line, sent: Line, exercise: Equation) {
-  require read_kept_line(kept) returns line and identical(line, meant)
-  require read_line(quote(kept)) returns line and identical(line, sent)
-  require meant.equation.shares_solution_with(exercise)
-  claim sent.equation.shares_solution_with(exercise)
-
-  linear.same_sides_share_solution(meant.equation, sent.equation, exercise)
-}
-
-// Whether the text, once it's respelled, fails to have the kept line's two sides.
-fn is_misread(text: Str, kept: Str) -> Bool {
-  meant = read_kept_line(kept).equation catch _ { return false }  // It has no sides to lose.
-  sent = read_kept_line(respelling.respell(text)).equation catch _ { return true }
-  not (sent.left.equals(meant.left) and sent.right.equals(meant.right))
-}
-
 fn collect_sides(take text: Text, take left: Expression, take right: Expression) -> Line {
   equation = Equation { left: linear.collect(left), right: linear.collect(right) }
   Line { text, left, right, equation }
