@@ -131,7 +131,7 @@ fn Step.written_after(self, before: Line) -> Text {
 // Writing a line isn't proved, so a pupil only gets one that reads as it was meant to.
 fn read_back(text: Str, meant: Equation) -> Line {
   line = working.reread(text)
-  if not (line.equation.left.equals(meant.left) and line.equation.right.equals(meant.right)) {
+  if not line.equation.has_sides(meant.left, meant.right) {
     panic("a step's line is written as it was worked out")
   }
 

@@ -180,6 +180,13 @@ pub spec fn Equation.shares_solution_with(self, other: Equation) -> Bool {
   }
 }
 
+// Whether it has just those two sides, in that order. That says more than sharing a solution does.
+pub fn Equation.has_sides(self, left: Linear, right: Linear) -> Bool {
+  claim result == (@left.has_terms_of(left) and @right.has_terms_of(right))
+
+  @left.equals(left) and @right.equals(right)
+}
+
 // This is none if the x terms cancel, since then either every number is a solution or none is.
 pub fn Equation.solution(self) -> Fraction? {
   claim if result is some(root) { @holds_only_at(root.exact()) }

@@ -40,7 +40,7 @@ pub fn quote_term(kept: Str) -> Text {
 fn is_misread(text: Str, kept: Str) -> Bool {
   meant = read_kept_line(kept).equation catch _ { return false }  // It has no sides to lose.
   sent = read_kept_line(respelling.respell(text)).equation catch _ { return true }
-  not (sent.left.equals(meant.left) and sent.right.equals(meant.right))
+  not sent.has_sides(meant.left, meant.right)
 }
 
 // Takes the spaces from beside each /, so that `respell` finds no fraction to divide by.

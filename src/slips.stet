@@ -43,8 +43,11 @@ pub fn diagnose(before: Line, sent: Equation) -> Diagnosis? {
   for slip in Slip.all {
     matching =
       apply(slip, before, sent).filter(outcome => outcome.accounts_for(slip, before.equation, sent))
-    same_way_round = matching.first_where(outcome => outcome.left.equals(sent.left))
-    likeliest = (same_way_round else matching.first()) else continue
+
+    // A pupil is likelier to have kept their sides in order. From 6 + 5x = 0, the line 6 = 5x comes
+    // of moving the 5x, but also of moving the 6 and then turning the line round.
+    as_written = matching.first_where(outcome => outcome.is_as_written(sent))
+    likeliest = (as_written else matching.first()) else continue
 
     // If adding or subtracting gives the line too, that's what the pupil practices.
     simplest = matching.first_where(outcome => outcome.scaling is none) else likeliest
@@ -66,38 +69,52 @@ pub fn diagnose(before: Line, sent: Equation) -> Diagnosis? {
   none
 }
 
+// ## Whether an outcome is the line that was sent
+
 fn Outcome.accounts_for(self, slip: Slip, before: Equation, sent: Equation) -> Bool {
   claim if result { meanings.has_sides_of(self, slip, before, sent) }
   claim if result and slip is :sign_kept { not meanings.stays_put(@term, before, sent) }
 
-  if not @reproduces(sent) { return false }
-  if slip is not :sign_kept { return true }
-  is_as_written = @left.equals(sent.left) and @right.equals(sent.right)
-  if not is_as_written and not is_turned_round(before, sent) { return false }
+  if slip is :sign_kept { @shows_crossing(before, sent) } else { @reproduces(sent) }
+}
 
-  // Turning a line round can put a term back where it began, and then the pupil never moved it.
-  if @term.has_x() {
+// It isn't enough to have the same solution, since many unrelated mistakes share one.
+fn Outcome.reproduces(self, sent: Equation) -> Bool {
+  spec same_way_round = @left.has_terms_of(sent.left) and @right.has_terms_of(sent.right)
+  spec other_way_round = @left.has_terms_of(sent.right) and @right.has_terms_of(sent.left)
+  claim result == (same_way_round or other_way_round)
+
+  @is_as_written(sent) or @is_turned_round(sent)
+}
+
+fn Outcome.is_as_written(self, sent: Equation) -> Bool { sent.has_sides(@left, @right) }
+
+fn Outcome.is_turned_round(self, sent: Equation) -> Bool { sent.has_sides(@right, @left) }
+
+// A crossing is about which side a term is on, so the pupil has to be able to see it in their two
+// lines. Only an x that has changed sides shows that they turned the line round.
+fn Outcome.shows_crossing(self, before: Equation, sent: Equation) -> Bool {
+  (@is_as_written(sent) or (@is_turned_round(sent) and has_x_changed_sides(before, sent)))
+    and has_moved(@term, before, sent)
+}
+
+// Whether x was on just one side, and is now on just the other.
+fn has_x_changed_sides(before: Equation, sent: Equation) -> Bool {
+  (was_left, was_right) = (before.left.has_x(), before.right.has_x())
+  was_left != was_right and sent.left.has_x() == was_right and sent.right.has_x() == was_left
+}
+
+// Whether the left side has gained or lost that kind of term. Turning a line round can put a term
+// back where it began, and then the pupil never moved it.
+fn has_moved(term: Linear, before: Equation, sent: Equation) -> Bool {
+  if term.has_x() {
     not before.left.coefficient.equals(sent.left.coefficient)
   } else {
     not before.left.constant.equals(sent.left.constant)
   }
 }
 
-// We can only tell if x was on just one side, and is now on just the other.
-fn is_turned_round(before: Equation, sent: Equation) -> Bool {
-  (was_left, was_right) = (before.left.has_x(), before.right.has_x())
-  was_left != was_right and sent.left.has_x() == was_right and sent.right.has_x() == was_left
-}
-
-// It isn't enough to have the same solution, since many unrelated mistakes share one.
-pub fn Outcome.reproduces(self, sent: Equation) -> Bool {
-  spec same_way_round = @left.has_terms_of(sent.left) and @right.has_terms_of(sent.right)
-  spec other_way_round = @left.has_terms_of(sent.right) and @right.has_terms_of(sent.left)
-  claim result == (same_way_round or other_way_round)
-
-  (@left.equals(sent.left) and @right.equals(sent.right))
-    or (@left.equals(sent.right) and @right.equals(sent.left))
-}
+// ## Making a slip
 
 // Returns every way to make the slip on the line. A pupil can multiply by any number, so `sent`
 // shows which of those are worth trying.

@@ -30,6 +30,11 @@ test "a crossing is turned round only if x was on just one side, and is now on j
   expect named("3x + 2x + 6 = 41", "41 + 2x = 3x + 6") is none
 }
 
+test "the term that gives the line as it's written is named before one that needs it turned round" {
+  expect named("6 + 5x = 0", "6 = 5x") == "sign_kept 5x"
+  expect named("5x + 6 = 0", "5x = 6") == "sign_kept 6"
+}
+
 test "a term that's subtracted from one side only" {
   expect named("3x + 5 = 20", each("3x = 20", "3x + 5 = 15")) == "one_side_only 5"
   expect named("5x + 3 = 2x + 12", "5x + 3 = 12") == "one_side_only 2x"
