@@ -85,10 +85,10 @@ fn draw_practice(diagnosis: Diagnosis, earlier: Size, draw: Draw) -> Exercise {
     :minus_lost => "-{a}x = {a * x}"
     :sign_kept if diagnosis.term.is_negative() => "x - {b} = {x}"
     :sign_kept => "x + {b} = {x + b}"
-    :one_side_only => match diagnosis.scaling {
-      some(:multiplied) => "x/{a} = {x}"
-      some(:divided) => "{a}x = {a * x}"
-      none => "x - {b} = {x}"
+    :one_side_only => match diagnosis.operation else panic("this slip has an operation") {
+      :subtracted => "x - {b} = {x}"
+      :multiplied => "x/{a} = {x}"
+      :divided => "{a}x = {a * x}"
     }
     :unlike_terms => "2x + {b} = {2 * x + b}"
     :minus_bracket => "-(x - {x + b}) = {b}"

@@ -1,7 +1,7 @@
 import codec
 import sha256
 import ./linear { Equation }
-import ./slips { Scaling, Slip }
+import ./slips { Operation, Slip }
 import ./working
 
 // It isn't solved already, and the answer that SKIP gives would finish it.
@@ -62,9 +62,9 @@ pub fn form_of(exercise: Str) -> Text {
 // There's one for each form of practice.
 fn diagnoses() -> List<Diagnosis> {
   term = linear.number(Fraction(1))
-  Scaling.all.map(scaling => Diagnosis { slip: :one_side_only, term, scaling })
-    + Slip.all.map(slip => Diagnosis { slip, term, scaling: none })
-    + [Diagnosis { slip: :sign_kept, term: term.negated(), scaling: none }]
+  Operation.all.map(operation => Diagnosis { slip: :one_side_only, term, operation })
+    + Slip.all.filter(slip => slip is not :one_side_only).map(slip => Diagnosis { slip, term })
+    + [Diagnosis { slip: :sign_kept, term: term.negated() }]
 }
 
 // Returns the usual practice, and the one for a pupil whose problem has its solution.
@@ -85,7 +85,7 @@ test "every practice exercise is short, and its slip can be made and recognized 
         sent = Equation { left: outcome.left, right: outcome.right }
         not sent.has_same_solution(start.equation)
           and slips.diagnose(start, sent) is some(found)
-          and (found.slip, found.scaling) == (diagnosis.slip, diagnosis.scaling)
+          and (found.slip, found.operation) == (diagnosis.slip, diagnosis.operation)
       })
     }
   }

@@ -5,7 +5,7 @@ import ./fraction { Fraction }
 import ./hints
 import ./linear { Equation, Linear }
 import ./ratio { Ratio }
-import ./slips { Diagnosis, Outcome, Scaling, Slip }
+import ./slips { Diagnosis, Operation, Outcome, Slip }
 import ./terms { Bracket, Side, Term }
 import ./working { Line }
 
@@ -26,7 +26,7 @@ pub spec fn explains(diagnosis: Diagnosis, before: Line, sent: Equation) -> Bool
   }
 
   has_operation = any outcome: Outcome {
-    outcome.scaling == diagnosis.scaling
+    outcome.operation == diagnosis.operation
       and is_made_on_either(diagnosis.slip, left, right, outcome)
       and has_sides_of(outcome, diagnosis.slip, before.equation, sent)
   }
@@ -77,10 +77,10 @@ pub spec fn is_made(slip: Slip, left: Side, right: Side, outcome: Outcome) -> Bo
   match slip {
     :minus_lost => made.loses_minus()
     :sign_kept => made.keeps_sign(left)
-    :one_side_only => if outcome.scaling is some(scaling) {
-      made.scales_once(scaling)
-    } else {
-      made.subtracts_once(left)
+    :one_side_only => match outcome.operation {
+      some(:subtracted) => made.subtracts_once(left)
+      some(operation) => made.scales_once(operation)
+      none => false
     }
     :unlike_terms => made.joins_number_to_x(left)
     :minus_bracket => any written in left.terms { made.keeps_signs_in(written) }
@@ -176,10 +176,11 @@ pub spec fn Step.half_expands(self, written: Term) -> Bool {
 
 // ## Slips in multiplying and dividing
 
-pub spec fn Step.scales_once(self, scaling: Scaling) -> Bool {
+pub spec fn Step.scales_once(self, operation: Operation) -> Bool {
   @left.has_x() and @term == @left.x_terms() and any factor: Fraction {
+    is_large = factor.exact().top.abs() > factor.exact().bottom
     @becomes(@left.times(factor.exact()), @right)
-      and (scaling is :multiplied) == (factor.exact().top.abs() > factor.exact().bottom)
+      and operation == if is_large { :multiplied } else { :divided }
   }
 }
 

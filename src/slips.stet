@@ -20,14 +20,15 @@ pub type Slip =
   | divided_again  // x/3 = 6 becomes x = 6/3
   | upside_down    // 3x = 15 becomes x = 3/15
 
-// What was done to only one side, if it wasn't adding or subtracting. A factor of more than 1,
-// ignoring its sign, multiplies. Any other divides.
-pub type Scaling = multiplied | divided
+// What was done to only one side. Adding a term is subtracting its negative. A factor of more than
+// 1, ignoring its sign, multiplies, and any other divides.
+pub type Operation = subtracted | multiplied | divided
 
 // What a line becomes when a slip is made on one of its terms.
-pub data Outcome { term: Linear, left: Linear, right: Linear, scaling: Scaling? = none }
+pub data Outcome { term: Linear, left: Linear, right: Linear, operation: Operation? = none }
 
-pub data Diagnosis { slip: Slip, term: Linear, scaling: Scaling? }
+pub data Diagnosis { slip: Slip, term: Linear, operation: Operation? = none }
+  where (operation is not none) == (slip is :one_side_only)
 
 pub spec fn gives(slip: Slip, before: Line, sent: Equation) -> Bool {
   any outcome in apply(slip, before, sent) { outcome.accounts_for(slip, before.equation, sent) }
@@ -50,7 +51,8 @@ pub fn diagnose(before: Line, sent: Equation) -> Diagnosis? {
     likeliest = (as_written else matching.first()) else continue
 
     // If adding or subtracting gives the line too, that's what the pupil practices.
-    simplest = matching.first_where(outcome => outcome.scaling is none) else likeliest
+    simplest =
+      matching.first_where(outcome => outcome.operation is some(:subtracted)) else likeliest
     spec sides = terms.sides_of(before)
     prove every outcome in matching {
       meanings.is_made_on_either(slip, sides.0, sides.1, outcome)
@@ -61,7 +63,7 @@ pub fn diagnose(before: Line, sent: Equation) -> Diagnosis? {
       and likeliest.accounts_for(slip, before.equation, sent)
     prove meanings.is_made_on_either(slip, sides.0, sides.1, simplest)
       and simplest.accounts_for(slip, before.equation, sent)
-    found = Diagnosis { slip, term: likeliest.term, scaling: simplest.scaling }
+    found = Diagnosis { slip, term: likeliest.term, operation: simplest.operation }
     prove meanings.explains(found, before, sent)
     return found
   }
@@ -185,14 +187,15 @@ fn move_keeping_sign(left: Side, right: Side) -> List<Outcome> {
 
 fn subtract_from_one_side(left: Side, right: Side) -> List<Outcome> {
   claim every outcome in result { step(left.total, right.total, outcome).subtracts_once(left) }
-  claim every outcome in result { outcome.scaling is none }
+  claim every outcome in result { outcome.operation is some(:subtracted) }
 
+  operation = Operation.subtracted
   var outcomes = List<Outcome>()
   for term in movable_terms(left).filter(term => not term.equals(left.total)) {
     invariant every made in outcomes { step(left.total, right.total, made).subtracts_once(left) }
 
-    outcomes.push(Outcome { term, left: left.total.minus(term), right: right.total })
-    outcomes.push(Outcome { term, left: left.total, right: right.total.minus(term) })
+    outcomes.push(Outcome { term, left: left.total.minus(term), right: right.total, operation })
+    outcomes.push(Outcome { term, left: left.total, right: right.total.minus(term), operation })
   }
 
   outcomes
@@ -287,12 +290,12 @@ fn likely_factors(side: Linear, also_multiplied: Linear, sent: Equation) -> List
 
 fn scale_one_side(left: Linear, right: Linear, sent: Equation) -> List<Outcome> {
   claim every outcome in result {
-    outcome.scaling is some(scaling) and step(left, right, outcome).scales_once(scaling)
+    outcome.operation is some(operation) and step(left, right, outcome).scales_once(operation)
   }
 
   likely_factors(left, left.number_part(), sent).map(factor => {
-    scaling: Scaling = if factor.is_larger_than_unit() { :multiplied } else { :divided }
-    Outcome { term: left.x_part(), left: left.times(factor), right, scaling }
+    operation: Operation = if factor.is_larger_than_unit() { :multiplied } else { :divided }
+    Outcome { term: left.x_part(), left: left.times(factor), right, operation }
   })
 }
 
