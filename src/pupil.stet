@@ -66,16 +66,26 @@ pub fn Pupil.new() -> Pupil {
   Pupil { question: 1, problem: Work(course.problem(1)) }
 }
 
+// Which of their exercises a pupil is on. `room` is the size of the longest line that a reply can
+// quote there, and so of the longest that a hint works from or gives.
+pub table Stage | room: Int {
+  problem       | 40
+  practice      | 30
+}
+
+pub fn Pupil.stage(self) -> Stage {
+  if @practice is none { :problem } else { :practice }
+}
+
 pub fn Pupil.current_work(self) -> Work { @practice else @problem }
 
 fn Pupil.set_current_work(edit self, take work: Work) {
   if @practice is none { @problem = work } else { @practice = work }
 }
 
-// A prompt has less room to quote a line in practice, since it has to say that it's practice.
 fn Pupil.next_hint(self) -> Hint {
   work = @current_work()
-  hints.next(work.exercise, work.last_good, if @practice is none { 40 } else { 30 })
+  hints.next(work.exercise, work.last_good, @stage().room)
 }
 
 spec fn Pupil.is_at_place_of(self, other: Pupil) -> Bool {

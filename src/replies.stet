@@ -7,14 +7,16 @@ import ./course { Answer }
 import ./fraction { Fraction }
 import ./hints { Hint }
 import ./notation { Unreadable }
-import ./pupil { Event, Pupil, Work }
+import ./pupil { Event, Pupil, Stage, Work }
 import ./quoting
 import ./slips { Diagnosis, Slip }
 import ./sms { Message }
 import ./written_terms
 
+const prompt_size = 52
+
 type Remark = Text where sms.fits(it, 106)
-type Prompt = Text where sms.fits(it, 52)
+type Prompt = Text where sms.fits(it, prompt_size)
 
 const changes_answer = "Not quite: that changes the answer. Check your arithmetic, and don't round."
 
@@ -133,14 +135,21 @@ fn Style.write(self, number: Fraction) -> Text {
   if self is :decimals and number.as_decimal() is some(decimal) { decimal } else { "{number}" }
 }
 
+table go_on_words(stage: Stage) -> Str {
+  :problem  => "Go on"
+  :practice => "Practice, go on"
+}
+
+// The room for a quote is just what its prompt has left.
+claim every stage: Stage {
+  go_on_words(stage).size + " from: ".size + stage.room == prompt_size
+}
+
 // A line that's too long to quote gives way to its exercise.
 fn resume(learner: Pupil) -> Prompt {
-  go_on = if learner.practice is none { "Go on" } else { "Practice, go on" }
-  work = learner.current_work()
-  if Prompt.of("{go_on} from: {work.last_good}") is none {
-    return "{go_on} solving: {work.exercise}"
-  }
-
+  (stage, work) = (learner.stage(), learner.current_work())
+  go_on = go_on_words(stage)
+  if not sms.fits(work.last_good, stage.room) { return "{go_on} solving: {work.exercise}" }
   Prompt.of("{go_on} from: {quoting.quote(work.last_good)}") else panic("a quote only loses spaces")
 }
 
