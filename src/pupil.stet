@@ -7,7 +7,7 @@ import ./marking { Mark }
 import ./meanings
 import ./notation { Unreadable }
 import ./respelling
-import ./slips { Slip }
+import ./slips { Diagnosis, Slip }
 import ./working { Line }
 
 // An exercise that's being solved. Its last good line starts as the exercise itself.
@@ -115,37 +115,35 @@ pub type Event =
   | asked_to_repeat
   | hinted(Hint)
   | step_taken(Words)
-  | skipped_problem(Answer)
-  | skipped_practice(Answer)
+  | skipped(Stage, Answer)
   | unreadable(Unreadable)
-  | on_problem(Mark)
-  | on_practice(Mark)
-  | wrong_answer(Check)  // the first wrong line from a last good line, if it has an answer's form
-  | wrong_again(Hint)    // any wrong line after the first from one last good line
-  | too_soon             // a good line for the problem, sent during practice
+  | good_step
+  | solved(Stage)
+  | always_true
+  | slipped(Stage, Diagnosis)
+  | wrong(Feedback)
+  | too_soon  // a good line for the problem, sent during practice
 
-pub spec fn Event.mark(self) -> Mark? {
-  match self {
-    :on_problem(mark) | :on_practice(mark) => mark
-    :wrong_answer(_) | :wrong_again(_) => :wrong
-    else => none
-  }
-}
+// What a wrong line gets. It's counted from the pupil's last good line.
+pub type Feedback =
+  | plain         // the first one, unless it has an answer's form
+  | check(Check)  // the first one, if it has
+  | hint(Hint)    // each one after the first
 
-pub spec fn Event.accepts_line(self) -> Bool { @mark() is some(:good_step | :solved) }
+pub spec fn Event.accepts_line(self) -> Bool { self is :good_step | :solved(_) }
 
 pub fn Pupil.receive(edit self, text: Str) -> Event {
   // Neither a slip nor anything that's sent during practice can lose the pupil's place.
   claim if old @practice is not none or @practice is not none { @is_at_place_of(old self) }
   claim (@question == old @question and @problem.is_at_line_of(old @problem))
-    or result is :on_problem(:good_step | :solved) | :step_taken(_) | :skipped_problem(_)
+    or result is :good_step | :solved(:problem) | :step_taken(_) | :skipped(:problem, _)
 
   // A slip in the problem starts a detour, and solving or skipping the practice ends it.
   claim (@practice is not none)
     == if old @practice is none {
-      result is :on_problem(:slipped(_))
+      result is :slipped(:problem, _)
     } else {
-      result is not :on_practice(:solved) | :skipped_practice(_)
+      result is not :solved(:practice) | :skipped(:practice, _)
     }
 
   // A new practice never has the problem's solution, so the problem's working can't pass for it.
@@ -161,20 +159,21 @@ pub fn Pupil.receive(edit self, text: Str) -> Event {
   }
 
   claim if working.read_line(text) returns sent and result.accepts_line() {
-    (result.mark() is some(:solved)) == sent.is_answer()
+    (result is :solved(_)) == sent.is_answer()
   }
 
   claim if working.read_line(text) returns _ {
-    if old @practice is none {
-      result is :on_problem(_) | :wrong_answer(_) | :wrong_again(_)
-    } else {
-      result is :on_practice(_) | :wrong_answer(_) | :wrong_again(_) | :too_soon
+    match result {
+      :good_step | :always_true | :wrong(_) => true
+      :solved(stage) | :slipped(stage, _) => stage == (old self).stage()
+      :too_soon => old @practice is not none
+      else => false
     }
   }
 
   // A slip is looked for on their last good line in that exercise.
   claim if working.read_line(text) returns sent {
-    if result.mark() is some(:slipped(diagnosis)) {
+    if result is :slipped(_, diagnosis) {
       slips.gives(diagnosis.slip, working.reread(work.last_good), sent.equation)
         and meanings.explains(diagnosis, working.reread(work.last_good), sent.equation)
     } else if not result.accepts_line() {
@@ -187,7 +186,7 @@ pub fn Pupil.receive(edit self, text: Str) -> Event {
   // During practice, a line that's good for the problem isn't just called wrong.
   claim if working.read_line(text) returns sent
       and old @practice is not none
-      and (result is :too_soon or result.mark() is some(:wrong)) {
+      and (result is :too_soon or result is :wrong(_)) {
     (result is :too_soon)
       == sent.equation.shares_solution_with(working.reread(old @problem.exercise).equation)
   }
@@ -199,14 +198,13 @@ pub fn Pupil.receive(edit self, text: Str) -> Event {
       | :asked_to_repeat
       | :hinted(_)
       | :step_taken(_)
-      | :skipped_problem(_)
-      | :skipped_practice(_)
+      | :skipped(_, _)
   }
 
-  claim if result is :skipped_problem(answer) | :skipped_practice(answer) {
+  claim if result is :skipped(stage, answer) {
     respelling.respell(text) is "skip" | "skip."
       and answer == course.answer(work.exercise)
-      and (result is :skipped_problem(_)) == (old @practice is none)
+      and stage == (old self).stage()
   }
 
   // HINT gives the next step's words. Once they've been given it takes the step, unless it's the
@@ -222,35 +220,35 @@ pub fn Pupil.receive(edit self, text: Str) -> Event {
   claim if result is :step_taken(_) { @current_work().is_unfinished_step_of(work.exercise) }
 
   // Only the first wrong line from a last good line gets no hint.
-  claim if result.mark() is some(:wrong) { (result is :wrong_again(_)) == work.was_wrong }
-  claim if result is :wrong_again(given) { given == hint }
+  claim if result is :wrong(_) { (result is :wrong(:hint(_))) == work.was_wrong }
+  claim if result is :wrong(:hint(given)) { given == hint }
 
   // That first one gets a check if it's an answer, and it's put into the exercise as it was set.
-  claim if working.read_line(text) returns sent and result.mark() is some(:wrong) {
-    (result is :wrong_answer(_)) == (not work.was_wrong and sent.is_answer())
+  claim if working.read_line(text) returns sent and result is :wrong(_) {
+    (result is :wrong(:check(_))) == (not work.was_wrong and sent.is_answer())
   }
 
-  claim if working.read_line(text) returns sent and result is :wrong_answer(check) {
+  claim if working.read_line(text) returns sent and result is :wrong(:check(check)) {
     check.is_of(work.exercise, sent)
   }
 
   // A good step or a step taken becomes the last good line, and a new exercise starts from its
   // first line. Only those three forget the help that's been given.
   claim match result {
-    :on_problem(:good_step) | :on_practice(:good_step) => @question == old @question
+    :good_step => @question == old @question
       and @current_work() == Work { exercise: work.exercise, last_good: respelling.respell(text) }
     :step_taken(_) => @question == old @question
       and hint.line is some(line)
       and @current_work() == Work { exercise: work.exercise, last_good: line }
-    :hinted(_) | :wrong_again(_) => @question == old @question
+    :hinted(_) | :wrong(:hint(_)) => @question == old @question
       and @current_work() == Work { ..work, has_words: true }
-    :on_problem(:wrong) | :on_practice(:wrong) | :wrong_answer(_) => @question == old @question
+    :wrong(:plain | :check(_)) => @question == old @question
       and @current_work() == Work { ..work, was_wrong: true }
-    :on_problem(:solved) | :skipped_problem(_) =>
+    :solved(:problem) | :skipped(:problem, _) =>
       @question == old @question + 1 and @problem.is_start_of(course.problem(@question))
-    :on_problem(:slipped(diagnosis)) => @practice is some(detour)
+    :slipped(:problem, diagnosis) => @practice is some(detour)
       and detour.is_start_of(course.practice(diagnosis, work.exercise, old @detours))
-    :on_practice(:solved) | :skipped_practice(_) => @practice is none
+    :solved(:practice) | :skipped(:practice, _) => @practice is none
     else => self == old self
   }
 
@@ -263,7 +261,7 @@ pub fn Pupil.receive(edit self, text: Str) -> Event {
     return @obey(command else return :unreadable(reason))
   }
 
-  if @practice is some(detour) { @step_in_practice(detour, sent) } else { @step_in_problem(sent) }
+  @mark_line(sent)
 }
 
 fn Pupil.obey(edit self, command: Command) -> Event {
@@ -299,71 +297,65 @@ fn Pupil.give_hint(edit self) -> Event {
   :hinted(hint)
 }
 
-// Returns the help that the line gets. The first on a last good line gets a check if it's an
-// answer, and each later one gets a hint.
-fn Pupil.count_wrong_line(edit self, sent: Line) -> Event? {
+fn Pupil.skip(edit self) -> Event {
+  (stage, answer) = (@stage(), course.answer(@current_work().exercise))
+  @leave_exercise()
+  :skipped(stage, answer)
+}
+
+fn Pupil.mark_line(edit self, sent: Line) -> Event {
+  (stage, work) = (@stage(), @current_work())
+  match work.mark(sent) {
+    :good_step => {
+      @set_current_work(work.going_on_from(sent.text))
+      :good_step
+    }
+    :solved => {
+      @leave_exercise()
+      :solved(stage)
+    }
+    :always_true => :always_true
+    :slipped(diagnosis) => {
+      // There's no second detour, so a pupil is never more than one away from their problem.
+      if stage is :problem { @start_practice(diagnosis) }
+      :slipped(stage, diagnosis)
+    }
+    :wrong if stage is :practice and @problem.mark(sent) is :good_step | :solved => :too_soon
+    :wrong => :wrong(@count_wrong_line(sent))
+  }
+}
+
+fn Pupil.count_wrong_line(edit self, sent: Line) -> Feedback {
   spec was = (old self).current_work()
   claim if was.was_wrong {
-    identical(result, some(:wrong_again((old self).next_hint())))
+    identical(result, :hint((old self).next_hint()))
       and @has_only_changed_to(Work { ..was, has_words: true }, old self)
   } else if sent.is_answer() {
-    result is some(:wrong_answer(check))
+    result is :check(check)
       and check.is_of(was.exercise, sent)
       and @has_only_changed_to(Work { ..was, was_wrong: true }, old self)
   } else {
-    result is none and @has_only_changed_to(Work { ..was, was_wrong: true }, old self)
+    result is :plain and @has_only_changed_to(Work { ..was, was_wrong: true }, old self)
   }
 
   work = @current_work()
-  if not work.was_wrong {
-    @set_current_work(Work { ..work, was_wrong: true })
-    return :wrong_answer(try checks.put_in(work.exercise, sent))
+  if work.was_wrong {
+    hint = @next_hint()
+    @set_current_work(Work { ..work, has_words: true })
+    return :hint(hint)
   }
 
-  hint = @next_hint()
-  @set_current_work(Work { ..work, has_words: true })
-  :wrong_again(hint)
+  @set_current_work(Work { ..work, was_wrong: true })
+  if checks.put_in(work.exercise, sent) is some(check) { :check(check) } else { :plain }
 }
 
-fn Pupil.skip(edit self) -> Event {
-  answer = course.answer(@current_work().exercise)
-  if @practice is none {
-    @move_on()
-    :skipped_problem(answer)
-  } else {
-    @practice = none
-    :skipped_practice(answer)
-  }
+fn Pupil.start_practice(edit self, diagnosis: Diagnosis) {
+  @practice = Work(course.practice(diagnosis, @problem.exercise, @detours))
+  @detours += 1
 }
 
-fn Pupil.step_in_problem(edit self, sent: Line) -> Event {
-  mark = @problem.mark(sent)
-  match mark {
-    :solved => @move_on()
-    :good_step => @problem = @problem.going_on_from(sent.text)
-    :slipped(diagnosis) => {
-      @practice = Work(course.practice(diagnosis, @problem.exercise, @detours))
-      @detours += 1
-    }
-    :wrong => if @count_wrong_line(sent) is some(help) { return help }
-    :always_true => {}
-  }
-
-  :on_problem(mark)
-}
-
-// A slip here starts no second detour, so a pupil is never more than one away from their problem.
-fn Pupil.step_in_practice(edit self, work: Work, sent: Line) -> Event {
-  mark = work.mark(sent)
-  match mark {
-    :solved => @practice = none
-    :good_step => @practice = work.going_on_from(sent.text)
-    :wrong if @problem.mark(sent) is :good_step | :solved => return :too_soon
-    :wrong => if @count_wrong_line(sent) is some(help) { return help }
-    :always_true | :slipped(_) => {}
-  }
-
-  :on_practice(mark)
+fn Pupil.leave_exercise(edit self) {
+  if @practice is none { @move_on() } else { @practice = none }
 }
 
 fn Pupil.move_on(edit self) {

@@ -45,10 +45,10 @@ test "whatever a pupil sends, they can still finish the problem from their last 
   for move in moves { _ = learner.receive(text_for(move, learner.current_work())) }
 
   if learner.practice is some(work) {
-    expect learner.receive(text_for(:answer, work)) is :on_practice(:solved)
+    expect learner.receive(text_for(:answer, work)) is :solved(:practice)
   }
 
-  expect learner.receive(text_for(:answer, learner.problem)) is :on_problem(:solved)
+  expect learner.receive(text_for(:answer, learner.problem)) is :solved(:problem)
 }
 
 test "whatever a pupil has sent, HINT brings them to the last step and no further" (
@@ -77,26 +77,26 @@ test "a pupil can go on from a saved line whose x might have meant times" {
   expect replies.reply("REPEAT", :asked_to_repeat, learner)
     == "Q1: 5x + 6 = 41. Go on from: {last_good}"
   expect learner.receive(last_good) is :unreadable(:number_after_x)
-  expect learner.receive("x = 60") is :on_problem(:slipped(Diagnosis { slip: :not_divided, .. }))
-  expect learner.receive("skip") is :skipped_practice(_)
-  expect learner.receive("10x = 70") is :on_problem(:good_step)
+  expect learner.receive("x = 60") is :slipped(:problem, Diagnosis { slip: :not_divided, .. })
+  expect learner.receive("skip") is :skipped(:practice, _)
+  expect learner.receive("10x = 70") is :good_step
 }
 
 test "a pupil can go on from a saved line that's no longer called linear" {
   problem = Work { exercise: "5x + 6 = 41", last_good: each("0x*x + 5x = 35", "5x/(x-x+1) = 35") }
   var learner = Pupil { question: 1, problem }
   expect learner.receive(problem.last_good) is :unreadable(:not_linear)
-  expect learner.receive("x = 30") is :on_problem(:slipped(Diagnosis { slip: :not_divided, .. }))
-  expect learner.receive("skip") is :skipped_practice(_)
+  expect learner.receive("x = 30") is :slipped(:problem, Diagnosis { slip: :not_divided, .. })
+  expect learner.receive("skip") is :skipped(:practice, _)
   expect learner.problem == problem
-  expect learner.receive("x = 7") is :on_problem(:solved)
+  expect learner.receive("x = 7") is :solved(:problem)
 }
 
 // An old row is read with the defaults of the fields that it lacks.
 test "a pupil who was saved before there were hints keeps their place, and has had no help" {
   problem = Work { exercise: "5x + 6 = 41", last_good: "5x = 41 - 6" }
   var learner = Pupil { question: 1, problem }
-  expect learner.receive("5x = 34") is :on_problem(:wrong)
+  expect learner.receive("5x = 34") is :wrong(:plain)
   expect learner.receive("HINT") is :hinted(Hint { words: "simplify each side", .. })
   expect learner.receive("HINT") is :step_taken("simplify each side")
   expect learner.problem.last_good == "5x = 35"
@@ -106,14 +106,14 @@ test "a pupil who was saved in a practice with their problem's answer keeps it" 
   var learner = Pupil { question: 4, problem: Work("6x - 4 = 20"), practice: Work("x + 1 = 5") }
   expect replies.reply("REPEAT", learner.receive("REPEAT"), learner)
     == "Q4: 6x - 4 = 20. Practice, go on from: x + 1 = 5"
-  expect learner.receive("x = 4") is :on_practice(:solved)
+  expect learner.receive("x = 4") is :solved(:practice)
 }
 
 test "a line that's already saved is quoted so that it's good when it's sent back" {
   problem = Work { exercise: "5x + 6 = 41", last_good: "x = 56 / 4/2" }
   var learner = Pupil { question: 1, problem }
   told = replies.reply("REPEAT", :asked_to_repeat, learner)
-  expect learner.receive(replies.quote_in(told)) is :on_problem(:good_step)
+  expect learner.receive(replies.quote_in(told)) is :good_step
 }
 
 // Returns the two sides of a text as it's read from a pupil, or why it's refused.
@@ -151,7 +151,7 @@ test "whatever the reply, the line that it says to go on from is good when it's 
     event = learner.receive(text)
     quoted = replies.reply(text, event, learner).cut_text(" on from: ").1 else continue
     var echoing = copy learner
-    expect echoing.receive(quoted) is :on_problem(:good_step) | :on_practice(:good_step)
+    expect echoing.receive(quoted) is :good_step
   }
 }
 
@@ -159,5 +159,5 @@ test "a pupil who was saved on a problem that's been redrawn keeps it" {
   var learner = Pupil { question: 32, problem: Work("(4x - 1)/2 = 28") }
   expect replies.reply("REPEAT", learner.receive("REPEAT"), learner)
     == "Q32: (4x - 1)/2 = 28. Go on from: (4x - 1)/2 = 28"
-  expect learner.receive("x = 57/4") is :on_problem(:solved)
+  expect learner.receive("x = 57/4") is :solved(:problem)
 }

@@ -37,35 +37,34 @@ pub spec fn begins_with_check(text: Str, check: Check) -> Bool {
 // `learner` is the pupil once they've been moved on by `text`, and `event` is what came of it.
 pub fn reply(text: Str, event: Event, learner: Pupil) -> Message {
   // The first word gives the mark.
-  claim result.starts_with("Good.") == (event.mark() is some(:good_step))
-  claim result.starts_with("Correct!") == (event.mark() is some(:solved))
-  claim result.starts_with("Check ") == (event.mark() is some(:slipped(_)))
+  claim result.starts_with("Good.") == (event is :good_step)
+  claim result.starts_with("Correct!") == (event is :solved(_))
+  claim result.starts_with("Check ") == (event is :slipped(_, _))
   claim result.starts_with("So we ") == (event is :step_taken(_))
   claim match event {
-    :on_problem(:slipped(diagnosis)) =>
-      result.starts_with(explain(diagnosis, learner.problem, text))
-    :on_practice(:slipped(diagnosis)) =>
+    :slipped(:problem, diagnosis) => result.starts_with(explain(diagnosis, learner.problem, text))
+    :slipped(:practice, diagnosis) =>
       result.starts_with(explain(diagnosis, learner.current_work(), text))
     :hinted(hint) => result.starts_with("Hint: {hint.words}. ")
-    :wrong_again(hint) => result.starts_with("Not quite. Hint: {hint.words}. ")
+    :wrong(:hint(hint)) => result.starts_with("Not quite. Hint: {hint.words}. ")
     :step_taken(words) => result.starts_with("So we {words}. ")
-    :skipped_problem(answer) | :skipped_practice(answer) =>
+    :skipped(_, answer) =>
       result.starts_with("Skipped. {answer.exercise} gives x = {answer.solution}. ")
     else => true
   }
 
   claim if result.starts_with("Not quite: put ") {
-    event is :wrong_answer(check) and begins_with_check(result, check)
+    event is :wrong(:check(check)) and begins_with_check(result, check)
   }
 
   // The end says what to work on.
   claim match event {
-    :enrolled | :skipped_problem(_) | :on_problem(:solved) =>
+    :enrolled | :skipped(:problem, _) | :solved(:problem) =>
       result.ends_with("Q{learner.question}: {learner.problem.exercise}")
-    :on_problem(:slipped(_)) => if learner.practice is some(work) {
+    :slipped(:problem, _) => if learner.practice is some(work) {
       result.ends_with("Practice first: {work.exercise}")
     }
-    :on_practice(:solved) | :skipped_practice(_) => if learner.practice is none {
+    :solved(:practice) | :skipped(:practice, _) => if learner.practice is none {
       ends_at(result, "Back to Q{learner.question}. Go on", learner.problem, 40)
     }
     else => if learner.practice is some(work) {
@@ -83,22 +82,20 @@ pub fn reply(text: Str, event: Event, learner: Pupil) -> Message {
     :asked_to_repeat => "{pose(learner)}. {go_on}"
     :hinted(hint) => "{offer(hint)} {go_on}"
     :step_taken(words) => "So we {words}. {go_on}"
-    :skipped_problem(answer) => "Skipped. {give(answer)} {pose(learner)}"
-    :skipped_practice(answer) => "Skipped. {give(answer)} Back to Q{learner.question}. {go_on}"
-    :on_problem(:solved) => "Correct! {pose(learner)}"
-    :on_problem(:slipped(diagnosis)) => {
+    :skipped(:problem, answer) => "Skipped. {give(answer)} {pose(learner)}"
+    :skipped(:practice, answer) => "Skipped. {give(answer)} Back to Q{learner.question}. {go_on}"
+    :solved(:problem) => "Correct! {pose(learner)}"
+    :slipped(:problem, diagnosis) => {
       remark = explain(diagnosis, learner.problem, text)
       "{remark} Practice first: {learner.current_work().exercise}"
     }
-    :on_practice(:solved) => "Correct! Back to Q{learner.question}. {go_on}"
-    :on_practice(:slipped(diagnosis)) =>
-      "{explain(diagnosis, learner.current_work(), text)} {go_on}"
-    :on_problem(:good_step) | :on_practice(:good_step) => "Good. {go_on}"
-    :on_problem(:always_true) | :on_practice(:always_true) =>
-      "That's true whatever x is, so it doesn't help to find x. {go_on}"
-    :on_problem(:wrong) | :on_practice(:wrong) => "{changes_answer} {go_on}"
-    :wrong_answer(check) => show(check, go_on) else "{changes_answer} {go_on}"
-    :wrong_again(hint) => "Not quite. {offer(hint)} {go_on}"
+    :solved(:practice) => "Correct! Back to Q{learner.question}. {go_on}"
+    :slipped(:practice, diagnosis) => "{explain(diagnosis, learner.current_work(), text)} {go_on}"
+    :good_step => "Good. {go_on}"
+    :always_true => "That's true whatever x is, so it doesn't help to find x. {go_on}"
+    :wrong(:plain) => "{changes_answer} {go_on}"
+    :wrong(:check(check)) => show(check, go_on) else "{changes_answer} {go_on}"
+    :wrong(:hint(hint)) => "Not quite. {offer(hint)} {go_on}"
     :too_soon => "That's good for Q{learner.question}, so send it again after this. {go_on}"
     :unreadable(reason) => "{how_to_rewrite(reason)} {go_on}"
   }

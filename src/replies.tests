@@ -747,7 +747,7 @@ test "whatever the slip, its term is named just if the pupil can find it" (
   for outcome in Slip.all.flat_map(slip => slips.apply(slip, good, good.equation)) {
     sent = "{outcome.left} = {outcome.right}"
     var marked = copy learner, told = copy learner
-    :on_problem(:slipped(found)) = marked.receive(sent) else continue
+    :slipped(:problem, found) = marked.receive(sent) else continue
     term = "{found.term}"
     can_find = (findable + terms_shown(outcome.left) + terms_shown(outcome.right)).has(term)
     expected = if can_find { "Check the {term}" } else { "Check that line" }

@@ -104,6 +104,6 @@ fn respond(take row: Pupil?, text: Str) -> (Pupil, Message) {
   event = learner.receive(text)
 
   // A slip changes no line, so its reply looks for the term in the one that the pupil was on.
-  prove if event is :on_problem(:slipped(_)) { identical(learner.problem, before.current_work()) }
+  prove if event is :slipped(:problem, _) { identical(learner.problem, before.current_work()) }
   (learner, replies.reply(text, event, learner))
 }
