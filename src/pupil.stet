@@ -1,13 +1,14 @@
 // Where one pupil has got to, and how each of their texts moves them on.
+part pupil_rules
+
 import server/store
 import ./checks { Check }
 import ./course { Answer, Exercise, QuestionNumber }
 import ./hints { Hint, Words }
 import ./marking { Mark }
-import ./meanings
 import ./notation { Unreadable }
 import ./respelling
-import ./slips { Diagnosis, Slip }
+import ./slips { Diagnosis }
 import ./working { Line }
 
 // An exercise that's being solved. Its last good line starts as the exercise itself.
@@ -24,19 +25,8 @@ spec fn Work.is_start_of(self, exercise: Exercise) -> Bool {
   self == Work { exercise, last_good: exercise }
 }
 
-spec fn Work.is_at_line_of(self, other: Work) -> Bool {
-  @exercise == other.exercise and @last_good == other.last_good
-}
-
 // What's remembered about the old line starts afresh.
 fn Work.going_on_from(self, take line: Text) -> Work { Work { ..Work(@exercise), last_good: line } }
-
-spec fn Work.is_on_track(self) -> Bool {
-  @last_good == @exercise
-    or (working.read_kept_line(@last_good) returns line
-      and working.read_kept_line(@exercise) returns start
-      and line.equation.shares_solution_with(start.equation))
-}
 
 // Its last good line has that exercise's solution, and still leaves the pupil a step to take.
 pub spec fn Work.is_unfinished_step_of(self, exercise: Exercise) -> Bool {
@@ -88,10 +78,6 @@ fn Pupil.next_hint(self) -> Hint {
   hints.next(work.exercise, work.last_good, @stage().room)
 }
 
-spec fn Pupil.is_at_place_of(self, other: Pupil) -> Bool {
-  @question == other.question and identical(@problem, other.problem)
-}
-
 // Its current work is now that, and all the rest is as it was.
 spec fn Pupil.has_only_changed_to(self, work: Work, was: Pupil) -> Bool {
   if was.practice is none {
@@ -99,10 +85,6 @@ spec fn Pupil.has_only_changed_to(self, work: Work, was: Pupil) -> Bool {
   } else {
     identical(self, Pupil { ..was, practice: work })
   }
-}
-
-spec fn Pupil.is_on_track(self) -> Bool {
-  @problem.is_on_track() and if @practice is some(detour) { detour.is_on_track() }
 }
 
 // The words that a pupil can send in place of a line.
@@ -130,130 +112,31 @@ pub type Feedback =
   | check(Check)  // the first one, if it has
   | hint(Hint)    // each one after the first
 
-pub spec fn Event.accepts_line(self) -> Bool { self is :good_step | :solved(_) }
-
 pub fn Pupil.receive(edit self, text: Str) -> Event {
-  // Neither a slip nor anything that's sent during practice can lose the pupil's place.
-  claim if old @practice is not none or @practice is not none { @is_at_place_of(old self) }
-  claim (@question == old @question and @problem.is_at_line_of(old @problem))
-    or result is :good_step | :solved(:problem) | :step_taken(_) | :skipped(:problem, _)
-
-  // A slip in the problem starts a detour, and solving or skipping the practice ends it.
-  claim (@practice is not none)
-    == if old @practice is none {
-      result is :slipped(:problem, _)
-    } else {
-      result is not :solved(:practice) | :skipped(:practice, _)
-    }
-
-  // A new practice never has the problem's solution, so the problem's working can't pass for it.
-  claim if old @practice is none and @practice is some(detour) {
-    course.has_other_solution(detour.exercise, @problem.exercise)
-  }
-
-  // A line is accepted exactly when it has the solution of the exercise that the pupil is on.
-  spec work = (old @practice) else old @problem
+  // Each rule is spelled out in pupil_rules.stet.
+  spec turn = Turn { was: old self, event: result }
   claim if working.read_line(text) returns sent {
-    result.accepts_line()
-      == sent.equation.shares_solution_with(working.reread(work.exercise).equation)
+    turn.gives_a_mark()
+      and turn.accepts_just_good_lines(sent)
+      and turn.names_a_slip_just_if_found(sent)
+      and turn.spares_a_line_for_the_problem(sent)
+      and turn.checks_a_first_wrong_answer(sent)
+  } by {
+    cases old @practice is none
   }
 
-  claim if working.read_line(text) returns sent and result.accepts_line() {
-    (result is :solved(_)) == sent.is_answer()
-  }
-
-  claim if working.read_line(text) returns _ {
-    match result {
-      :good_step | :always_true | :wrong(_) => true
-      :solved(stage) | :slipped(stage, _) => stage == (old self).stage()
-      :too_soon => old @practice is not none
-      else => false
-    }
-  }
-
-  // A slip is looked for on their last good line in that exercise.
-  claim if working.read_line(text) returns sent {
-    if result is :slipped(_, diagnosis) {
-      slips.gives(diagnosis.slip, working.reread(work.last_good), sent.equation)
-        and meanings.explains(diagnosis, working.reread(work.last_good), sent.equation)
-    } else if not result.accepts_line() {
-      every slip in Slip.all {
-        not slips.gives(slip, working.reread(work.last_good), sent.equation)
-      }
-    }
-  }
-
-  // During practice, a line that's good for the problem isn't just called wrong.
-  claim if working.read_line(text) returns sent
-      and old @practice is not none
-      and (result is :too_soon or result is :wrong(_)) {
-    (result is :too_soon)
-      == sent.equation.shares_solution_with(working.reread(old @problem.exercise).equation)
-  }
-
-  // Any other text gets no mark, and only the word SKIP skips anything.
   claim if working.read_line(text) fails _ {
-    result is :unreadable(_)
-      | :asked_for_help
-      | :asked_to_repeat
-      | :hinted(_)
-      | :step_taken(_)
-      | :skipped(_, _)
+    turn.gives_no_mark() and turn.hints_just_when_asked(text)
   }
 
-  claim if result is :skipped(stage, answer) {
-    respelling.respell(text) is "skip" | "skip."
-      and answer == course.answer(work.exercise)
-      and stage == (old self).stage()
-  }
-
-  // HINT gives the next step's words. Once they've been given it takes the step, unless it's the
-  // last.
-  spec hint = (old self).next_hint()
-  claim if working.read_line(text) fails _ {
-    (result is :hinted(_) | :step_taken(_))
-      == (respelling.respell(text) is "hint" | "hint." | "?" | "?.")
-  }
-
-  claim if result is :hinted(given) { given == hint and (not work.has_words or hint.line is none) }
-  claim if result is :step_taken(words) { words == hint.words and work.has_words }
-  claim if result is :step_taken(_) { @current_work().is_unfinished_step_of(work.exercise) }
-
-  // Only the first wrong line from a last good line gets no hint.
-  claim if result is :wrong(_) { (result is :wrong(:hint(_))) == work.was_wrong }
-  claim if result is :wrong(:hint(given)) { given == hint }
-
-  // That first one gets a check if it's an answer, and it's put into the exercise as it was set.
-  claim if working.read_line(text) returns sent and result is :wrong(_) {
-    (result is :wrong(:check(_))) == (not work.was_wrong and sent.is_answer())
-  }
-
-  claim if working.read_line(text) returns sent and result is :wrong(:check(check)) {
-    check.is_of(work.exercise, sent)
-  }
-
-  // A good step or a step taken becomes the last good line, and a new exercise starts from its
-  // first line. Only those three forget the help that's been given.
-  claim match result {
-    :good_step => @question == old @question
-      and @current_work() == Work { exercise: work.exercise, last_good: respelling.respell(text) }
-    :step_taken(_) => @question == old @question
-      and hint.line is some(line)
-      and @current_work() == Work { exercise: work.exercise, last_good: line }
-    :hinted(_) | :wrong(:hint(_)) => @question == old @question
-      and @current_work() == Work { ..work, has_words: true }
-    :wrong(:plain | :check(_)) => @question == old @question
-      and @current_work() == Work { ..work, was_wrong: true }
-    :solved(:problem) | :skipped(:problem, _) =>
-      @question == old @question + 1 and @problem.is_start_of(course.problem(@question))
-    :slipped(:problem, diagnosis) => @practice is some(detour)
-      and detour.is_start_of(course.practice(diagnosis, work.exercise, old @detours))
-    :solved(:practice) | :skipped(:practice, _) => @practice is none
-    else => self == old self
-  }
-
-  // Going on from the last good line never leads a pupil to a wrong answer.
-  claim if (old self).is_on_track() { @is_on_track() }
+  claim turn.skips_only_when_asked(text)
+  claim turn.gives_words_before_the_step(self)
+  claim turn.hints_at_each_later_wrong_line()
+  claim turn.starts_and_ends_practice(self)
+  claim turn.keeps_the_problem_through_practice(self)
+  claim turn.sets_practice_with_another_answer(self)
+  claim turn.saves_what_happened(text, self)
+  claim turn.stays_on_track(self)
 
   sent = working.read_line(text) catch reason {
     word = notation.without_full_stop(respelling.respell(text))

@@ -86,6 +86,9 @@ fn respond(take row: Pupil?, text: Str) -> (Pupil, Message) {
       }
   }
 
+  // No text sends a pupil back to an earlier question.
+  claim if old row is some(was) { result.0.question >= was.question }
+
   // The question and its line wait through practice, and the reply that ends it gives both.
   claim if old row is some(was) and (was.practice is not none or result.0.practice is not none) {
     result.0.question == was.question and result.0.problem == was.problem
