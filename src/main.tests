@@ -4,6 +4,7 @@ import server/scenarios {
   checkpoint, close, power_loss, send_sigterm, set_disk_fault, start, write_bytes,
   write_bytes_until,
 }
+import ./helpers { say }
 import ./pupil { Pupil }
 import ./replies
 
@@ -124,9 +125,8 @@ test "pupils who text at the same time get the replies that each would get alone
     learners = simulate(only: [], () => tasks.map_index(phones.size, who => {
       var alone = Pupil()
       for sending in sendings.filter(sending => sending.pupil == who) {
-        event = alone.receive(texts[sending.text])
-        expect relay("gateway-{who}", phones[who], texts[sending.text])
-          == replies.reply(texts[sending.text], event, alone)
+        text = texts[sending.text]
+        expect relay("gateway-{who}", phones[who], text) == say(edit alone, text)
       }
 
       alone

@@ -1,3 +1,4 @@
+import ./helpers { collected, quote_in }
 import ./replies
 import ./slips { Diagnosis }
 
@@ -113,13 +114,7 @@ test "a line that's already saved is quoted so that it's good when it's sent bac
   problem = Work { exercise: "5x + 6 = 41", last_good: "x = 56 / 4/2" }
   var learner = Pupil { question: 1, problem }
   told = replies.reply("REPEAT", :asked_to_repeat, learner)
-  expect learner.receive(replies.quote_in(told)) is :good_step
-}
-
-// Returns the two sides of a text as it's read from a pupil, or why it's refused.
-fn sides_sent(text: Str) -> Text {
-  line = working.read_line(text) catch reason { return reason.name }
-  "{line.equation.left} = {line.equation.right}"
+  expect learner.receive(quote_in(told)) is :good_step
 }
 
 const pieces: List<Text> = ["÷2", " ÷ 4", "/3", " /2.", "/ -4", "/1", "/(5)", " 1", "·2", " x -1"]
@@ -133,9 +128,9 @@ fn send_quotes_back(side: Str, more: Int) {
   typed = "{side} = x"
   line = working.read_line(typed) catch _ { return }
   learner = Pupil { question: 1, problem: Work { exercise: "5x + 6 = 41", last_good: line.text } }
-  quoted = replies.quote_in(replies.reply("REPEAT", :asked_to_repeat, learner))
-  expect (typed, sides_sent(quoted)) == (typed, sides_sent(typed))
-  expect (typed, quoted == line.text) == (typed, sides_sent(line.text) == sides_sent(typed))
+  quoted = quote_in(replies.reply("REPEAT", :asked_to_repeat, learner))
+  expect (typed, collected(quoted)) == (typed, collected(typed))
+  expect (typed, quoted == line.text) == (typed, collected(line.text) == collected(typed))
 }
 
 test "every short line's quote has its two sides, and is respelled only if it has to be" {

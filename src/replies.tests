@@ -1,11 +1,9 @@
-import ./course { Exercise }
+import ./helpers {
+  Factor, Number, at_question, crossed, expect_replies, last_reply, not_quite, practice_in,
+  quote_in, remark_in, say,
+}
 import ./linear { Linear }
 import ./working
-
-fn say(edit learner: Pupil, text: Str) -> Message {
-  event = learner.receive(text)
-  reply(text, event, learner)
-}
 
 test "a pupil solves a problem line by line, and gets the next" {
   var learner = Pupil()
@@ -82,44 +80,34 @@ test "after practice, a line of up to 40 characters is quoted, with the question
   expect learner.problem.last_good == line
 }
 
-// Returns the reply to the second of two lines in Q1, without the practice exercise.
-fn remark_on(good: Str, sent: Str) -> Text {
-  var learner = Pupil()
-  expect say(edit learner, good).starts_with("Good.")
-  say(edit learner, sent).cut_text(" Practice first: ").0
-}
-
 test "each slip has its own words" {
-  expect remark_on("-5x = -35", "5x = -35") == "Check the -5x: its minus sign got lost."
-  expect remark_on("5x + 6 = 41", "5x = 47")
+  expect remark_in(last_reply(1, ["-5x = -35", "5x = -35"]))
+    == "Check the -5x: its minus sign got lost."
+  expect remark_in(last_reply(1, ["5x + 6 = 41", "5x = 47"]))
     == "Check the 6: it crossed the = but kept its sign. It must change sign."
-  expect remark_on("5x + 6 = 41", "5x = 41")
+  expect remark_in(last_reply(1, ["5x + 6 = 41", "5x = 41"]))
     == "Check the 6: only one side was changed. Do the same to both sides."
-  expect remark_on("5x + 6 = 41", "11x = 41")
+  expect remark_in(last_reply(1, ["5x + 6 = 41", "11x = 41"]))
     == "Check the 6: it has no x, so it can't be joined to an x term."
-  expect remark_on("-5(x - 9) = 10", "-5x - 45 = 10")
+  expect remark_in(last_reply(1, ["-5(x - 9) = 10", "-5x - 45 = 10"]))
     == "Check the x - 9: a minus outside a bracket changes every sign inside."
-  expect remark_on("5(x + 2) = 45", "5x + 2 = 45")
+  expect remark_in(last_reply(1, ["5(x + 2) = 45", "5x + 2 = 45"]))
     == "Check the x + 2: the number outside a bracket acts on every term inside."
-  expect remark_on("5x + 6 = 41", "x + 6 = 41/5")
+  expect remark_in(last_reply(1, ["5x + 6 = 41", "x + 6 = 41/5"]))
     == "Check the 6: it was missed. Multiply or divide every term."
-  expect remark_on("5x = 35", "x = 175")
+  expect remark_in(last_reply(1, ["5x = 35", "x = 175"]))
     == "Check the 5x: x is multiplied by a number. Divide to undo that."
-  expect remark_on("x/2 = 3.5", "x = 1.75")
+  expect remark_in(last_reply(1, ["x/2 = 3.5", "x = 1.75"]))
     == "Check the x/2: x is divided by a number. Multiply to undo that."
-  expect remark_on("5x = 35", "x = 5/35")
+  expect remark_in(last_reply(1, ["5x = 35", "x = 5/35"]))
     == "Check the 5x: the division is upside down. Divide by the number that multiplies x."
 }
 
 test "a pupil who divides by a fraction is marked as a teacher would mark them" {
-  expect remark_on("x/2 = 3.5", "x = 3.5 ÷ 1/2") == "Good. Go on from: x = 3.5 / (1/2)"
-  expect remark_on("2/3x = 14/3", "x = 14/3 / 2/3") == "Good. Go on from: x = 14/3 / (2/3)"
-  expect remark_on("2x = 14", "x = 14 ÷ 1/2")
+  expect last_reply(1, ["x/2 = 3.5", "x = 3.5 ÷ 1/2"]) == "Good. Go on from: x = 3.5 / (1/2)"
+  expect last_reply(1, ["2/3x = 14/3", "x = 14/3 / 2/3"]) == "Good. Go on from: x = 14/3 / (2/3)"
+  expect remark_in(last_reply(1, ["2x = 14", "x = 14 ÷ 1/2"]))
     == "Check the 2x: x is multiplied by a number. Divide to undo that."
-}
-
-pub fn quote_in(reply: Str) -> Text {
-  reply.cut_text(" on from: ").1 else panic("a line is quoted")
 }
 
 test "a good line's quote is good when it's sent back" {
@@ -146,23 +134,10 @@ test "a quote that already means the same keeps its spelling, and what's typed k
 
 test "a bracket of numbers isn't named by its total" {
   half_expanded = "Check that line: the number outside a bracket acts on every term inside."
-  expect remark_on("x = (41 - 6)/5", "x = 41 - 6/5") == half_expanded
-  expect remark_on("x + 2(3 - 3) = 7", "x + 6 - 3 = 7") == half_expanded
-  expect remark_on("x = 10 - (1 + 2)", "x = 10 - 1 + 2")
+  expect remark_in(last_reply(1, ["x = (41 - 6)/5", "x = 41 - 6/5"])) == half_expanded
+  expect remark_in(last_reply(1, ["x + 2(3 - 3) = 7", "x + 6 - 3 = 7"])) == half_expanded
+  expect remark_in(last_reply(1, ["x = 10 - (1 + 2)", "x = 10 - 1 + 2"]))
     == "Check that line: a minus outside a bracket changes every sign inside."
-}
-
-fn at_question(question: Int) -> Pupil {
-  var learner = Pupil()
-  for _ in 1..question { _ = say(edit learner, "SKIP") }
-  learner
-}
-
-// Returns the reply to the last of the lines, which a new pupil sends on that question.
-fn last_reply(question: Int, lines: [Str]) -> Text {
-  var learner = at_question(question)
-  for line in lines[..lines.size - 1] { expect say(edit learner, line).starts_with("Good.") }
-  say(edit learner, lines[lines.size - 1])
 }
 
 test "SKIP gives the answer in lowest terms, whatever line the pupil had got to" {
@@ -192,9 +167,6 @@ test "if adding or subtracting on one side gives the line, that's what is practi
   expect last_reply(1, ["2x = x + 7", "x = x + 7"])
     == "Check the 2x: only one side was changed. Do the same to both sides. Practice first: x - 1 = 4"
 }
-
-type Factor = Int where 2 <= it <= 9
-type Number = Int where -20 <= it <= 20 and it != 0
 
 // Changes one side of a good line in Q1, with each line written either way round. The practice has
 // to be one step of the given operation, in small whole numbers, and doing that has to end it.
@@ -267,11 +239,6 @@ test "if a sign slip gives the line too, it's named in place of a change to one 
   }
 }
 
-fn practice_in(reply: Str) -> Exercise {
-  set = reply.cut_text(" Practice first: ").1 else panic("a slip starts practice")
-  Exercise.of(set) else panic("a practice is short")
-}
-
 test "a pupil's corrected working isn't taken for their practice" {
   var learner = at_question(4)
   exercise = practice_in(say(edit learner, "6x = 20 - 4"))
@@ -299,8 +266,6 @@ test "however often a slip is made, its practice keeps its form and has another 
     expect not say(edit learner, "SKIP").contains(" gives x = -3.")
   }
 }
-
-const crossed = "crossed the = but kept its sign. It must change sign."
 
 // Returns the a and b of a practice in one step, such as x - a = b.
 fn numbers_in(exercise: Str) -> (Int, Int) {
@@ -389,7 +354,8 @@ test "a term that nobody wrote isn't named" {
 
   // These have a -8 and a 2 1/2, which aren't an 8 and a 21/2.
   expect last_reply(9, ["4(x + 2) = 16 - 8"]).starts_with(one_side)
-  expect remark_on("x + 2 1/2 + 8 = 17.5", "x = 28").starts_with("Check that line: a term crossed")
+  expect last_reply(1, ["x + 2 1/2 + 8 = 17.5", "x = 28"])
+    .starts_with("Check that line: a term crossed")
 }
 
 test "a term is named if it's in the last good line or the line that was sent" {
@@ -419,14 +385,7 @@ test "the words for each slip make sense with no term" {
     ("0.5x = 3.5", "x = 1.75", "x is divided by a number. Multiply to undo that."),
     ("5*x = 35", "x = 1/7", "the division is upside down. Divide by the number that multiplies x."),
   ] {
-    expect remark_on(good, sent) == "Check that line: {words}"
-  }
-}
-
-// Sends each text in turn, and expects the reply that's beside it.
-fn expect_replies(edit learner: Pupil, dialogue: [(Str, Str)]) {
-  for (text, expected) in dialogue {
-    expect (text, say(edit learner, text)[..]) == (text, expected)
+    expect remark_in(last_reply(1, [good, sent])) == "Check that line: {words}"
   }
 }
 
@@ -498,7 +457,6 @@ test "in practice, a hint works from a line of up to 30 characters, or starts th
   expect say(edit learner, "HINT") == "So we {step}"
 }
 
-const not_quite = "Not quite: that changes the answer. Check your arithmetic, and don't round."
 const check_of_8 = "Not quite: put x = 8 in 5x + 6 = 41. The left is 46, but the right is 41."
 
 test "a line isn't turned round to find a term that crossed, unless its x changed sides" {

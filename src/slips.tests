@@ -1,3 +1,5 @@
+import ./helpers { Factor, Number }
+
 // Returns the slip that's named, and the term that it was made on.
 fn named(before: Str, sent: Str) -> Text? {
   found = try diagnose(working.read_line(before), working.read_line(sent).equation)
@@ -102,8 +104,6 @@ test "no slip is named for a line that only shares a slip's solution, or for bad
 }
 
 // The claims say that no slip is named wrongly. This is for the ones that could be missed.
-type Factor = Int where 2 <= it <= 9
-type Number = Int where -20 <= it <= 20 and it != 0
 
 // Each has a line, the term that the slip is made on, and the line that a pupil would then write.
 fn made_by_hand(

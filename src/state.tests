@@ -1,3 +1,5 @@
+import ./helpers { at_question }
+
 const amina: Phone = "+254700000001"
 
 // Returns whether the rules let a pupil who's on Q2 be given that row.
@@ -8,12 +10,6 @@ fn may_become(row: Pupil?) -> Bool {
   if row is some(learner) { after.pupils.put(amina, learner) } else { after.pupils.remove(amina) }
   saved_state.run_rules(before, after, edit tx)
   tx.broken_rule is none
-}
-
-fn at_question(question: Int) -> Pupil {
-  var learner = Pupil()
-  for _ in 1..question { _ = learner.receive("skip") }
-  learner
 }
 
 test "no change can remove a pupil, or send them back to an earlier question" {

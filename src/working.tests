@@ -1,3 +1,5 @@
+import ./helpers { collected }
+
 fn solve(text: Str) -> Text? { read_line(text).equation.solution().map(value => "{value}") }
 
 test "an equation is solved exactly" {
@@ -26,12 +28,6 @@ expect read_line(each("x = 5", "-5 = x", "x = 0", "x = 2.50", "x = -2 1/2")).is_
 expect read_line(each("x = 5/2", "x = -5/2", "x = -(5/2)")).is_answer()
 expect not read_line(each("1x = 5", "-x = 5", "x = 2 + 3", "x = --5", "x = x")).is_answer()
 expect not read_line(each("x = 10/4", "x = 5/1", "x = 2 2/4", "x = 5/-2", "x = 0.1/3")).is_answer()
-
-// Returns the line with its terms collected, or why it's refused.
-fn collected(typed: Str) -> Text {
-  line = read_line(typed) catch reason { return reason.name }
-  "{line.equation.left} = {line.equation.right}"
-}
 
 test "a raised dot is refused where it could be a decimal point, and is otherwise just a *" {
   unseen = each("", "\u{200b}")
