@@ -1,6 +1,7 @@
-import ./helpers {
-  at_question, expect_replies, last_reply, not_quite, practice_in, quote_in, remark_in, say,
-}
+// Marks, commands and refusals. The dialogues on each other topic are in dialogues/.
+import ./helpers { at_question, expect_replies, last_reply, practice_in, remark_in, say }
+
+// ## Marks
 
 test "a pupil solves a problem line by line, and gets the next" {
   var learner = Pupil()
@@ -20,11 +21,38 @@ test "a line that isn't accepted leaves the pupil at their last good one" {
     == "Send an equation with an = sign, like 2x = 6 or x = 3. Or send HINT. Go on from: 5x = 35"
 }
 
+test "a pupil who divides by a fraction is marked as a teacher would mark them" {
+  expect last_reply(1, ["x/2 = 3.5", "x = 3.5 ÷ 1/2"]) == "Good. Go on from: x = 3.5 / (1/2)"
+  expect last_reply(1, ["2/3x = 14/3", "x = 14/3 / 2/3"]) == "Good. Go on from: x = 14/3 / (2/3)"
+  expect remark_in(last_reply(1, ["2x = 14", "x = 14 ÷ 1/2"]))
+    == "Check the 2x: x is multiplied by a number. Divide to undo that."
+}
+
+test "a / with spaces round it is a second division, and not a fraction's bar" {
+  expect last_reply(5, ["x/5 = 4", "x = 4 ÷ 1 / 5"])
+    == "Check the x/5: x is divided by a number. Multiply to undo that. Practice first: x/3 = 4"
+}
+
+// ## Commands
+
 test "HELP and REPEAT say where the pupil is" {
   var learner = Pupil()
   _ = say(edit learner, "5x = 35")
   expect say(edit learner, " Help. ").ends_with("Or send HINT, REPEAT or SKIP. Go on from: 5x = 35")
   expect say(edit learner, "REPEAT") == "Q1: 5x + 6 = 41. Go on from: 5x = 35"
+}
+
+test "HELP and REPEAT say where the pupil is in practice, even on a line too long to quote" {
+  var learner = Pupil()
+  expect practice_in(say(edit learner, "5x = 47")) == "x + 1 = 5"
+  expect_replies(edit learner, [
+    (
+      "HELP",
+      "Send one equation per text until x is alone. Use * and /. Or send HINT, REPEAT or SKIP. Practice, go on from: x + 1 = 5",
+    ),
+    ("x + 1 + 100000000 = 5 + 100000000", "Good. Practice, go on solving: x + 1 = 5"),
+    ("REPEAT", "Q1: 5x + 6 = 41. Practice, go on solving: x + 1 = 5"),
+  ])
 }
 
 test "SKIP leaves the practice if there is one, and otherwise the problem" {
@@ -35,56 +63,36 @@ test "SKIP leaves the practice if there is one, and otherwise the problem" {
   expect say(edit learner, "skip") == "Skipped. 5x + 6 = 41 gives x = 7. Q2: 5x + 2 = 12"
 }
 
-test "a line or a term that's too long for the reply is left out, and still counts" {
-  var learner = Pupil()
-  huge = "1{"0".repeat(200)}"
-  expect say(edit learner, "{huge}x = 7 * {huge}") == "Good. Go on solving: 5x + 6 = 41"
-  expect say(edit learner, "x = 1/7").starts_with("Check that line: the division is upside down.")
-}
-
-test "after practice, a line of up to 40 characters is quoted, with the question that it's from" {
-  size = each(40, 41)
-  line = "5x = 10.{"0".repeat(size - 8)}"
-  var learner = Pupil()
-  for text in ["x = 7", line, "x = 50", "x = 12/3"] { _ = say(edit learner, text) }
-  go_on = if size == 40 { "from: {line}" } else { "solving: 5x + 2 = 12" }
-  expect say(edit learner, "x = 4") == "Correct! Back to Q2. Go on {go_on}"
-  expect learner.problem.last_good == line
-}
-
-test "a pupil who divides by a fraction is marked as a teacher would mark them" {
-  expect last_reply(1, ["x/2 = 3.5", "x = 3.5 ÷ 1/2"]) == "Good. Go on from: x = 3.5 / (1/2)"
-  expect last_reply(1, ["2/3x = 14/3", "x = 14/3 / 2/3"]) == "Good. Go on from: x = 14/3 / (2/3)"
-  expect remark_in(last_reply(1, ["2x = 14", "x = 14 ÷ 1/2"]))
-    == "Check the 2x: x is multiplied by a number. Divide to undo that."
-}
-
-test "a good line's quote is good when it's sent back" {
-  sent = each("x = 56 ÷ 4÷2", "x + 4/ 2÷2 = 8", "x = 20 1 ÷ 2÷3 + 1/6", "6 ÷ 1/2. x -1 = 83")
-  var learner = Pupil()
-  told = say(edit learner, sent)
-  expect told.starts_with("Good. Go on from: ")
-  expect say(edit learner, quote_in(told)) == told
-}
-
-test "a line that needs a new spelling is quoted just when its saved one fits" {
-  size = each(40, 41)
-  zeros = "0".repeat(size - "x = 56 / 4/2".size)
-  go_on = if size == 40 { "from: x = {zeros}56/4/2" } else { "solving: 5x + 6 = 41" }
-  expect last_reply(1, ["x = {zeros}56 ÷ 4÷2"]) == "Good. Go on {go_on}"
-}
-
-test "a quote that already means the same keeps its spelling, and what's typed keeps its meaning" {
-  expect last_reply(1, ["x = 14÷4/2"]) == "Good. Go on from: x = 14/(4/2)"
-  expect last_reply(1, ["x = 56 ÷ 8÷1"]) == "Good. Go on from: x = 56 / 8/1"
-  expect last_reply(1, ["(5.) x + 1 = 72 / 2"]) == "Good. Go on from: (5.) x + 1 = 72 / 2"
-  expect last_reply(1, ["x = 56 / 4/2"]) == "{not_quite} Go on from: 5x + 6 = 41"
-}
-
 test "SKIP gives the answer in lowest terms, whatever line the pupil had got to" {
   expect last_reply(15, ["8x = 114", "SKIP"])
     == "Skipped. (4x - 1)/2 = 28 gives x = 57/4. Q16: (3x - 1)/2 = 27"
   expect last_reply(11, ["SKIP"]).contains(" gives x = -3. Q12: ")
+}
+
+test "a text that's nearly a command isn't obeyed" {
+  go_on = "Go on from: 5x + 6 = 41"
+  refusal = "Send an equation with an = sign, like 2x = 6 or x = 3. Or send HINT. {go_on}"
+  var learner = Pupil()
+  expect_replies(edit learner, [
+    ("hint?", refusal),
+    ("skip..", refusal),
+    ("", refusal),
+    ("HINT", "Hint: take 6 from both sides. Send HINT to see it done. {go_on}"),
+  ])
+}
+
+// ## Refusals
+
+test "a line that's refused is told how to mend it" {
+  for (line, words) in [
+    ("x = 35/5 = 7", "Send one step at a time, with just one = sign."),
+    ("ans x = 7", "Send only the equation, with x as its only letter."),
+    ("5(x + 1 = 40", "Each ( needs a ) on the same side of the = sign."),
+    ("x*x = 49", "Keep it linear: don't multiply x by x, or divide by x. For times, use *."),
+    ("x/0 = 7", "You can't divide by 0."),
+  ] {
+    expect last_reply(1, [line]) == "{words} Go on from: 5x + 6 = 41"
+  }
 }
 
 test "a raised dot between digits is refused, and elsewhere means times" {
@@ -112,47 +120,7 @@ test "an x that may mean times is refused, and any other is the unknown" {
   }
 }
 
-test "a line that's refused is told how to mend it" {
-  for (line, words) in [
-    ("x = 35/5 = 7", "Send one step at a time, with just one = sign."),
-    ("ans x = 7", "Send only the equation, with x as its only letter."),
-    ("5(x + 1 = 40", "Each ( needs a ) on the same side of the = sign."),
-    ("x*x = 49", "Keep it linear: don't multiply x by x, or divide by x. For times, use *."),
-    ("x/0 = 7", "You can't divide by 0."),
-  ] {
-    expect last_reply(1, [line]) == "{words} Go on from: 5x + 6 = 41"
-  }
-}
-
-test "HELP and REPEAT say where the pupil is in practice, even on a line too long to quote" {
-  var learner = Pupil()
-  expect practice_in(say(edit learner, "5x = 47")) == "x + 1 = 5"
-  expect_replies(edit learner, [
-    (
-      "HELP",
-      "Send one equation per text until x is alone. Use * and /. Or send HINT, REPEAT or SKIP. Practice, go on from: x + 1 = 5",
-    ),
-    ("x + 1 + 100000000 = 5 + 100000000", "Good. Practice, go on solving: x + 1 = 5"),
-    ("REPEAT", "Q1: 5x + 6 = 41. Practice, go on solving: x + 1 = 5"),
-  ])
-}
-
-test "a text that's nearly a command isn't obeyed" {
-  go_on = "Go on from: 5x + 6 = 41"
-  refusal = "Send an equation with an = sign, like 2x = 6 or x = 3. Or send HINT. {go_on}"
-  var learner = Pupil()
-  expect_replies(edit learner, [
-    ("hint?", refusal),
-    ("skip..", refusal),
-    ("", refusal),
-    ("HINT", "Hint: take 6 from both sides. Send HINT to see it done. {go_on}"),
-  ])
-}
-
-test "a / with spaces round it is a second division, and not a fraction's bar" {
-  expect last_reply(5, ["x/5 = 4", "x = 4 ÷ 1 / 5"])
-    == "Check the x/5: x is divided by a number. Multiply to undo that. Practice first: x/3 = 4"
-}
+// ## Every reply
 
 test "every reply fits in one message" (text: Text, event: Event, learner: Pupil) {
   expect reply(text, event, learner).size <= 160
