@@ -1,6 +1,6 @@
-import ./helpers { collected, quote_in }
-import ./replies
-import ./slips { Diagnosis }
+import ./helpers { quote_in, say }
+
+// ## Whatever a pupil sends
 
 // What a pupil might do next.
 type Move =
@@ -72,11 +72,39 @@ test "whatever a pupil has sent, HINT brings them to the last step and no furthe
   expect (learner.practice is none) == (before.practice is none)
 }
 
+test "whatever the reply, the line that it says to go on from is good when it's sent back" (
+  moves: List<Move>,
+) {
+  var learner = Pupil()
+  for move in moves {
+    told = say(edit learner, text_for(move, learner.current_work()))
+    quoted = told.cut_text(" on from: ").1 else continue
+    var echoing = copy learner
+    expect echoing.receive(quoted) is :good_step
+  }
+}
+
+// ## Pupils who were saved by an earlier version
+
+// An old row is read with the defaults of the fields that it lacks. Unless it's given, the last
+// good line is the problem itself.
+pub fn saved_pupil(
+  last_good: Text? = none,
+  question: QuestionNumber = 1,
+  problem: Exercise = "5x + 6 = 41",
+  practice: Exercise? = none,
+) -> Pupil {
+  Pupil {
+    question,
+    problem: Work { exercise: problem, last_good: last_good else problem },
+    practice: practice.map(exercise => Work(exercise)),
+  }
+}
+
 test "a pupil can go on from a saved line whose x might have meant times" {
   last_good = each("5 x (2) = 70", "(5) x (2) = 70", "10 x -0 = 70")
-  var learner = Pupil { question: 1, problem: Work { exercise: "5x + 6 = 41", last_good } }
-  expect replies.reply("REPEAT", :asked_to_repeat, learner)
-    == "Q1: 5x + 6 = 41. Go on from: {last_good}"
+  var learner = saved_pupil(last_good)
+  expect say(edit learner, "REPEAT") == "Q1: 5x + 6 = 41. Go on from: {last_good}"
   expect learner.receive(last_good) is :unreadable(:number_after_x)
   expect learner.receive("x = 60") is :slipped(:problem, Diagnosis { slip: :not_divided, .. })
   expect learner.receive("skip") is :skipped(:practice, _)
@@ -84,19 +112,23 @@ test "a pupil can go on from a saved line whose x might have meant times" {
 }
 
 test "a pupil can go on from a saved line that's no longer called linear" {
-  problem = Work { exercise: "5x + 6 = 41", last_good: each("0x*x + 5x = 35", "5x/(x-x+1) = 35") }
-  var learner = Pupil { question: 1, problem }
-  expect learner.receive(problem.last_good) is :unreadable(:not_linear)
+  last_good = each("0x*x + 5x = 35", "5x/(x-x+1) = 35")
+  var learner = saved_pupil(last_good)
+  expect learner.receive(last_good) is :unreadable(:not_linear)
   expect learner.receive("x = 30") is :slipped(:problem, Diagnosis { slip: :not_divided, .. })
   expect learner.receive("skip") is :skipped(:practice, _)
-  expect learner.problem == problem
+  expect learner.problem == saved_pupil(last_good).problem
   expect learner.receive("x = 7") is :solved(:problem)
 }
 
-// An old row is read with the defaults of the fields that it lacks.
+test "a line that's already saved is quoted so that it's good when it's sent back" {
+  var learner = saved_pupil("x = 56 / 4/2")
+  told = say(edit learner, "REPEAT")
+  expect learner.receive(quote_in(told)) is :good_step
+}
+
 test "a pupil who was saved before there were hints keeps their place, and has had no help" {
-  problem = Work { exercise: "5x + 6 = 41", last_good: "5x = 41 - 6" }
-  var learner = Pupil { question: 1, problem }
+  var learner = saved_pupil("5x = 41 - 6")
   expect learner.receive("5x = 34") is :wrong(:plain)
   expect learner.receive("HINT") is :hinted(Hint { words: "simplify each side", .. })
   expect learner.receive("HINT") is :step_taken("simplify each side")
@@ -104,55 +136,13 @@ test "a pupil who was saved before there were hints keeps their place, and has h
 }
 
 test "a pupil who was saved in a practice with their problem's answer keeps it" {
-  var learner = Pupil { question: 4, problem: Work("6x - 4 = 20"), practice: Work("x + 1 = 5") }
-  expect replies.reply("REPEAT", learner.receive("REPEAT"), learner)
-    == "Q4: 6x - 4 = 20. Practice, go on from: x + 1 = 5"
+  var learner = saved_pupil(question: 4, problem: "6x - 4 = 20", practice: "x + 1 = 5")
+  expect say(edit learner, "REPEAT") == "Q4: 6x - 4 = 20. Practice, go on from: x + 1 = 5"
   expect learner.receive("x = 4") is :solved(:practice)
 }
 
-test "a line that's already saved is quoted so that it's good when it's sent back" {
-  problem = Work { exercise: "5x + 6 = 41", last_good: "x = 56 / 4/2" }
-  var learner = Pupil { question: 1, problem }
-  told = replies.reply("REPEAT", :asked_to_repeat, learner)
-  expect learner.receive(quote_in(told)) is :good_step
-}
-
-const pieces: List<Text> = ["÷2", " ÷ 4", "/3", " /2.", "/ -4", "/1", "/(5)", " 1", "·2", " x -1"]
-
-// Tries every way to add up to that many pieces to the side.
-fn send_quotes_back(side: Str, more: Int) {
-  if more > 0 {
-    for piece in pieces { send_quotes_back("{side}{piece}", more - 1) }
-  }
-
-  typed = "{side} = x"
-  line = working.read_line(typed) catch _ { return }
-  learner = Pupil { question: 1, problem: Work { exercise: "5x + 6 = 41", last_good: line.text } }
-  quoted = quote_in(replies.reply("REPEAT", :asked_to_repeat, learner))
-  expect (typed, collected(quoted)) == (typed, collected(typed))
-  expect (typed, quoted == line.text) == (typed, collected(line.text) == collected(typed))
-}
-
-test "every short line's quote has its two sides, and is respelled only if it has to be" {
-  send_quotes_back("8", 4)
-}
-
-test "whatever the reply, the line that it says to go on from is good when it's sent back" (
-  moves: List<Move>,
-) {
-  var learner = Pupil()
-  for move in moves {
-    text = text_for(move, learner.current_work())
-    event = learner.receive(text)
-    quoted = replies.reply(text, event, learner).cut_text(" on from: ").1 else continue
-    var echoing = copy learner
-    expect echoing.receive(quoted) is :good_step
-  }
-}
-
 test "a pupil who was saved on a problem that's been redrawn keeps it" {
-  var learner = Pupil { question: 32, problem: Work("(4x - 1)/2 = 28") }
-  expect replies.reply("REPEAT", learner.receive("REPEAT"), learner)
-    == "Q32: (4x - 1)/2 = 28. Go on from: (4x - 1)/2 = 28"
+  var learner = saved_pupil(question: 32, problem: "(4x - 1)/2 = 28")
+  expect say(edit learner, "REPEAT") == "Q32: (4x - 1)/2 = 28. Go on from: (4x - 1)/2 = 28"
   expect learner.receive("x = 57/4") is :solved(:problem)
 }

@@ -1,5 +1,7 @@
 // Marks, commands and refusals. The dialogues on each other topic are in dialogues/.
 import ./helpers { at_question, expect_replies, last_reply, practice_in, remark_in, say }
+import ./linear { Linear }
+import ./slips { Operation }
 
 // ## Marks
 
@@ -123,5 +125,13 @@ test "an x that may mean times is refused, and any other is the unknown" {
 // ## Every reply
 
 test "every reply fits in one message" (text: Text, event: Event, learner: Pupil) {
+  expect reply(text, event, learner).size <= 160
+}
+
+// A drawn event is seldom a slip, since few drawn diagnoses keep their type's rule.
+test "every reply to a slip fits in one message" (text: Text, term: Linear, learner: Pupil) {
+  slip = each(Slip.all)
+  operation = if slip is :one_side_only { some(each(Operation.all)) } else { none }
+  event = Event.slipped(each(Stage.all), Diagnosis { slip, term, operation })
   expect reply(text, event, learner).size <= 160
 }

@@ -78,6 +78,16 @@ test "however often a slip is made, its practice keeps its form and has another 
 
 // ## It takes the operation that the pupil got wrong
 
+// Returns a pupil on Q1 who has had up to seven practices, which varies the numbers of the next.
+fn after_practices(earlier: u8) -> Pupil {
+  var learner = Pupil()
+  for _ in 0..earlier % 8 {
+    for text in ["5x = 47", "SKIP"] { _ = say(edit learner, text) }
+  }
+
+  learner
+}
+
 // Returns the a and b of a practice in one step, such as x - a = b.
 fn numbers_in(exercise: Str) -> (Int, Int) {
   [a, b] = exercise.split_in(ascii_set("x/+-= ")).filter_map(word => word.to_int())
@@ -112,11 +122,7 @@ test "if adding or subtracting on one side gives the line, that's what is practi
 fn expect_practice(operation: Char, side: Str, changed: Str, other: Str, earlier: u8) {
   for good in ["{side} = {other}", "{other} = {side}"] {
     for wrong in ["{changed} = {other}", "{other} = {changed}"] {
-      var learner = Pupil()
-      for _ in 0..earlier % 8 {
-        for text in ["5x = 47", "SKIP"] { _ = say(edit learner, text) }
-      }
-
+      var learner = after_practices(earlier)
       expect say(edit learner, good).starts_with("Good.")
       (remark, set) = say(edit learner, wrong).cut_text(" Practice first: ")
       expect (good, wrong, remark.contains("only one side")) == (good, wrong, true)
@@ -200,11 +206,7 @@ test "whatever term keeps its sign, the practice takes the operation that it nee
   a: Factor,
   earlier: u8,
 ) {
-  var start = Pupil()
-  for _ in 0..earlier % 8 {
-    for text in ["5x = 47", "SKIP"] { _ = say(edit start, text) }
-  }
-
+  start = after_practices(earlier)
   sign = each("+", "-")
   for term in positive_terms(a) {
     total = working.read_line("100(7) {sign} {term.replace("x", "(7)")} = 0").equation.left

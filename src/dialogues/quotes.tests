@@ -1,6 +1,7 @@
 // How a reply quotes the line to go on from.
-import ../helpers { last_reply, not_quite, quote_in, say }
+import ../helpers { collected, last_reply, not_quite, quote_in, say }
 import ../pupil { Pupil }
+import ../working
 
 // ## A line that's too long
 
@@ -43,4 +44,24 @@ test "a quote that already means the same keeps its spelling, and what's typed k
   expect last_reply(1, ["x = 56 ÷ 8÷1"]) == "Good. Go on from: x = 56 / 8/1"
   expect last_reply(1, ["(5.) x + 1 = 72 / 2"]) == "Good. Go on from: (5.) x + 1 = 72 / 2"
   expect last_reply(1, ["x = 56 / 4/2"]) == "{not_quite} Go on from: 5x + 6 = 41"
+}
+
+const pieces: List<Text> = ["÷2", " ÷ 4", "/3", " /2.", "/ -4", "/1", "/(5)", " 1", "·2", " x -1"]
+
+// Tries every way to add up to that many pieces to the side.
+fn send_quotes_back(side: Str, more: Int) {
+  if more > 0 {
+    for piece in pieces { send_quotes_back("{side}{piece}", more - 1) }
+  }
+
+  typed = "{side} = x"
+  line = working.read_line(typed) catch _ { return }
+  var learner = pupil.saved_pupil(line.text)
+  quoted = quote_in(say(edit learner, "REPEAT"))
+  expect (typed, collected(quoted)) == (typed, collected(typed))
+  expect (typed, quoted == line.text) == (typed, collected(line.text) == collected(typed))
+}
+
+test "every short line's quote has its two sides, and is respelled only if it has to be" {
+  send_quotes_back("8", 4)
 }
