@@ -103,7 +103,12 @@ test "no slip is named for a line that only shares a slip's solution, or for bad
   expect named("3x + 5 = 20", each("x = 25/3", "6x = 50", "3x - 25 = 0", "3x = 14")) is none
 }
 
-// The claims say that no slip is named wrongly. This is for the ones that could be missed.
+test "a line that equals 0 can't be divided upside down" {
+  expect named("3x = 0", "x = 1/3") is none
+}
+
+// ## Slips with drawn numbers
+// The claims say that no slip is named wrongly. These are for the ones that could be missed.
 
 // Each has a line, the term that the slip is made on, and the line that a pupil would then write.
 fn made_by_hand(
@@ -160,75 +165,74 @@ fn made_by_hand(
   }
 }
 
+// A good line and a wrong one. It's turned if just one of them has had its sides swapped.
+data Attempt { before: Line, sent: Line, is_turned: Bool }
+
 fn both_ways_round(line: Str) -> List<Line> {
   (left, right) = line.cut('=')
   [working.read_line(line), working.read_line("{right else ""} = {left}")]
 }
 
-// Shows which sides have x once they're collected, as in "x=" or "x=x".
-fn x_place(line: Line) -> Text {
-  [line.equation.left, line.equation.right]
-    .map(side => if side.has_x() { "x" } else { "" })
-    .join("=")
+fn every_way_round(good: Str, wrong: Str) -> List<Attempt> {
+  var found = List<Attempt>()
+  for good_way, before in both_ways_round(good) {
+    for wrong_way, sent in both_ways_round(wrong) {
+      found.push(Attempt { before, sent, is_turned: good_way != wrong_way })
+    }
+  }
+
+  found
 }
 
-test "a slip that's made by hand is found, with any numbers, and turned round where it may be" (
+fn Attempt.diagnosis(self) -> Diagnosis? { diagnose(@before, @sent.equation) }
+
+// Returns what the search makes of the slip on that term.
+fn Attempt.outcomes(self, slip: Slip, term: Linear) -> List<Outcome> {
+  apply(slip, @before, @sent.equation).filter(outcome => outcome.term.equals(term))
+}
+
+// A failure shows the two lines.
+fn Attempt.expect_that(self, holds: Bool) {
+  expect (@before.text, @sent.text, holds) == (@before.text, @sent.text, true)
+}
+
+// With some numbers, an earlier slip in the list gives the same line.
+fn Attempt.expect_named(self, slip: Slip) {
+  @expect_that(@diagnosis() is some(found) and Int(found.slip) <= Int(slip))
+}
+
+// Each line of `made_by_hand`, every way round, with its slip and its term.
+fn attempts(a: Factor, b: Number, c: Number, d: Number) -> List<(Slip, Linear, Attempt)> {
+  Slip.all.flat_map(slip => made_by_hand(slip, a, b, c, d).flat_map(((good, written, wrong)) => {
+    term = working.read_line("{written} = 0").equation.left
+    every_way_round(good, wrong).map(attempt => (slip, term, attempt))
+  }))
+}
+
+test "the search makes each slip on its term, whichever way round the lines are" (
   a: Factor,
   b: Number,
   c: Number,
   d: Number,
 ) {
-  for slip in Slip.all {
-    for (good, written, wrong) in made_by_hand(slip, a, b, c, d) {
-      term = working.read_line("{written} = 0").equation.left
-      for good_way, before in both_ways_round(good) {
-        for wrong_way, sent in both_ways_round(wrong) {
-          is_found = apply(slip, before, sent.equation)
-            .any(outcome => outcome.term.equals(term) and outcome.reproduces(sent.equation))
-          expect (good, wrong, is_found) == (good, wrong, true)
-
-          // If all the x terms cross and the line is then turned round, they're where they began.
-          diagnosis = diagnose(before, sent.equation)
-          x_stayed = before.equation.left.x_part().equals(sent.equation.left.x_part())
-          if slip is :sign_kept and term.has_x() and x_stayed {
-            expect not (diagnosis?.slip == slip and diagnosis?.term.has_x() == true)
-            continue
-          }
-
-          // Unless x has changed sides, a crossing is named only if one gives the line as written.
-          x_places = (x_place(before), x_place(sent))
-          if slip is :sign_kept
-              and good_way != wrong_way
-              and x_places is not ("x=", "=x") | ("=x", "x=") {
-            expect if diagnosis is some(found) and found.slip is :sign_kept {
-              apply(slip, before, sent.equation).any(outcome => {
-                outcome.term.equals(found.term)
-                  and outcome.left.equals(sent.equation.left)
-                  and outcome.right.equals(sent.equation.right)
-              })
-            } else {
-              true
-            }
-
-            continue
-          }
-
-          // With these numbers, an earlier slip in the list may give the same line.
-          expect diagnosis is some(found) and Int(found.slip) <= Int(slip)
-        }
-      }
-    }
+  for (slip, term, attempt) in attempts(a, b, c, d) {
+    outcomes = attempt.outcomes(slip, term)
+    attempt.expect_that(outcomes.any(outcome => outcome.reproduces(attempt.sent.equation)))
   }
 }
 
-// Whether that slip is named, or an earlier one in the list that gives the same line.
-fn is_recognized(slip: Slip, good: Str, wrong: Str) -> Bool {
-  both_ways_round(good).all(before => both_ways_round(wrong).all(sent => {
-    diagnose(before, sent.equation) is some(found) and Int(found.slip) <= Int(slip)
-  }))
+test "each slip but a crossing is named, whichever way round the lines are" (
+  a: Factor,
+  b: Number,
+  c: Number,
+  d: Number,
+) {
+  for (slip, _, attempt) in attempts(a, b, c, d) {
+    if slip is not :sign_kept { attempt.expect_named(slip) }
+  }
 }
 
-test "a slip on one side is found whatever is on the other, and whatever the factor" (
+test "a slip on one side is named whatever is on the other, and whatever the factor" (
   a: Factor,
   b: Number,
   c: Number,
@@ -237,33 +241,25 @@ test "a slip on one side is found whatever is on the other, and whatever the fac
   bottom: Factor,
 ) {
   factor = "({top}/{bottom})"
-  for other in ["{d}", "{c}x", "{c}x + {d}"] {
-    line = "{a}x + {b} = {other}"
-    expect is_recognized(:minus_lost, "-{line}", line)
-    expect is_recognized(:minus_lost, "-{line}", "{a}x = {other} - {b}")
-    expect is_recognized(:one_side_only, line, "{a}x = {other}")
-    expect is_recognized(:one_side_only, line, "{factor}({a}x + {b}) = {other}")
-    expect is_recognized(:unlike_terms, line, "{a + b}x = {other}")
-    expect is_recognized(:term_missed, line, "{factor}{a}x + {b} = {factor}({other})")
-
-    // With x on both sides, a crossing has to give the line as it's written.
-    moved = "{a}x = {other} + {b}"
-    if other == "{c}x" {
-      expect named(line, moved) == "sign_kept {b}"
-    } else if other == "{d}" {
-      expect is_recognized(:sign_kept, line, moved)
-    } else {
-      for way, before in both_ways_round(line) {
-        sent = both_ways_round(moved)[way].equation
-        expect diagnose(before, sent)?.slip is some(:minus_lost | :sign_kept)
-      }
+  for other in other_sides(c, d) {
+    (line, bracketed) = ("{a}x + {b} = {other}", "-{a}(x + {b}) = {other}")
+    made: List<(Slip, Text, Text)> = [
+      (:minus_lost, "-{line}", line),
+      (:minus_lost, "-{line}", "{a}x = {other} - {b}"),
+      (:one_side_only, line, "{a}x = {other}"),
+      (:one_side_only, line, "{factor}({a}x + {b}) = {other}"),
+      (:unlike_terms, line, "{a + b}x = {other}"),
+      (:term_missed, line, "{factor}{a}x + {b} = {factor}({other})"),
+      (:minus_bracket, bracketed, "-{a}x + {a * b} = {other}"),
+      (:half_expanded, bracketed, "-{a}x + {b} = {other}"),
+    ]
+    for (slip, good, wrong) in made {
+      for attempt in every_way_round(good, wrong) { attempt.expect_named(slip) }
     }
-
-    bracketed = "-{a}(x + {b}) = {other}"
-    expect is_recognized(:minus_bracket, bracketed, "-{a}x + {a * b} = {other}")
-    expect is_recognized(:half_expanded, bracketed, "-{a}x + {b} = {other}")
   }
 }
+
+fn other_sides(c: Number, d: Number) -> List<Text> { ["{d}", "{c}x", "{c}x + {d}"] }
 
 // Any number of xs is some multiple of the right one, so the claims would allow a slip here.
 test "x terms that are added up wrongly aren't taken for a side that was multiplied" (
@@ -276,6 +272,82 @@ test "x terms that are added up wrongly aren't taken for a side that was multipl
   }
 }
 
-test "a line that equals 0 can't be divided upside down" {
-  expect named("3x = 0", "x = 1/3") is none
+// ## Crossings with drawn numbers
+
+// Whether the pupil's two lines show that a term crossed, and if not, why not.
+type Crossing =
+  | shown
+  | x_stayed       // All the x terms crossed, and turning the line round put them back.
+  | turned_unseen  // The line was turned round, but x didn't go from just one side to the other.
+
+fn Attempt.crossing_of(self, term: Linear) -> Crossing {
+  if term.has_x() and @before.equation.left.x_part().equals(@sent.equation.left.x_part()) {
+    return :x_stayed
+  }
+
+  x_changed_sides = (x_place(@before), x_place(@sent)) is ("x=", "=x") | ("=x", "x=")
+  if @is_turned and not x_changed_sides { :turned_unseen } else { :shown }
+}
+
+// Shows which sides have x once they're collected, as in "x=" or "x=x".
+fn x_place(line: Line) -> Text {
+  [line.equation.left, line.equation.right]
+    .map(side => if side.has_x() { "x" } else { "" })
+    .join("=")
+}
+
+fn crossings(kind: Crossing, a: Factor, b: Number, c: Number, d: Number) -> List<Attempt> {
+  attempts(a, b, c, d)
+    .filter(((slip, term, attempt)) => slip is :sign_kept and attempt.crossing_of(term) == kind)
+    .map(((_, _, attempt)) => attempt)
+}
+
+test "a crossing is named if the two lines show it" (a: Factor, b: Number, c: Number, d: Number) {
+  for attempt in crossings(:shown, a, b, c, d) { attempt.expect_named(:sign_kept) }
+}
+
+test "x terms that are back where they began aren't said to have crossed" (
+  a: Factor,
+  b: Number,
+  c: Number,
+  d: Number,
+) {
+  for attempt in crossings(:x_stayed, a, b, c, d) {
+    names_x = attempt.diagnosis() is some(found) and found.slip is :sign_kept and found.term.has_x()
+    attempt.expect_that(not names_x)
+  }
+}
+
+test "unless x changed sides, a crossing is named only if one gives the line as it's written" (
+  a: Factor,
+  b: Number,
+  c: Number,
+  d: Number,
+) {
+  for attempt in crossings(:turned_unseen, a, b, c, d) {
+    sent = attempt.sent.equation
+    if attempt.diagnosis() is some(found) and found.slip is :sign_kept {
+      outcomes = attempt.outcomes(:sign_kept, found.term)
+      attempt.expect_that(
+        outcomes.any(it => it.left.equals(sent.left) and it.right.equals(sent.right))
+      )
+    }
+  }
+}
+
+test "a number that crosses is named whatever is on the other side, if the two lines show it" (
+  a: Factor,
+  b: Number,
+  c: Number,
+  d: Number,
+) {
+  for other in other_sides(c, d) {
+    (line, moved) = ("{a}x + {b} = {other}", "{a}x = {other} + {b}")
+    expect named(line, moved) == "sign_kept {b}"
+    for attempt in every_way_round(line, moved) {
+      if attempt.crossing_of(linear.number(Fraction(b))) is :shown {
+        attempt.expect_named(:sign_kept)
+      }
+    }
+  }
 }
