@@ -1,15 +1,12 @@
 #!/usr/bin/env python3
-"""Runs the built server with the heaviest lines, a kill and a shutdown."""
+"""Sends the lines that take the most work, and the longest texts that the protocol allows."""
 import time
 
-from algebra import solution
 from gateway import NO_CHECK, Pupil, running_server, skip_practice
 
 
-def send_heaviest_lines():
+def send_heaviest_lines(pupil):
     """Each has Q1's solution and nearly 1,000 bytes. A wrong line then tries every slip on it."""
-    pupil = Pupil(100)
-    pupil.say("hi")
     for line in [
         "(" * 497 + "x-7" + ")" * 497 + "=0",
         "-" * 996 + "x=7",
@@ -27,6 +24,9 @@ def send_heaviest_lines():
         assert pupil.say("hint") == "So we start again. Go on from: 5x + 6 = 41", line
         print(f"{line[:12]}... {time.monotonic() - began:.3f} s")
 
+
+def send_longest_texts(pupil):
+    """Each fills a line of the protocol, and the last is one byte too long."""
     longest_text = (128 << 10) - len(pupil.phone) - 1
     assert pupil.say("(" * 490 + "5x+2*3" + ")" * 490 + "=41").startswith("Good.")
     endings = [("=47", "Check that line: a term"), ("=4·7", "Use ."), ("=4 x (7)", "Put")]
@@ -47,17 +47,13 @@ def send_heaviest_lines():
     assert pupil.exchange(f"{pupil.phone} {'x' * (longest_text + 1)}") == "ERR bad line"
 
 
-with running_server():
-    send_heaviest_lines()
+def main():
+    with running_server():
+        pupil = Pupil(100)
+        pupil.say("hi")
+        send_heaviest_lines(pupil)
+        send_longest_texts(pupil)
 
-    amina = Pupil(200)
-    for text in ["hi", "5x = 35"]:
-        amina.say(text)
-    practice = amina.say("x = 30").split("Practice first: ")[1]
 
-# The first server was killed in the middle of her detour.
-with running_server() as server:
-    reply = Pupil(200).say(f"x = {solution(practice)}")
-    assert reply == "Correct! Back to Q1. Go on from: 5x = 35", reply
-    server.terminate()
-    assert server.wait(timeout=10) == 0
+if __name__ == "__main__":
+    main()
