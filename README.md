@@ -87,13 +87,13 @@ The gateway has four duties:
 The proofs begin once a line's characters have been read, and end before a reply's numbers and explanations are written out. They're about texts that get a reply. They leave out a pupil's first text, which isn't marked, and one that can't be saved, which gets only an apology.
 
 ### Proved
-- **Marks are right.** A reply begins "Good." or "Correct!" exactly when the line has one solution, and it's the exercise's. A line that has been read is refused only if it multiplies x by x, divides by x or 0, or was found to have two meanings.
+- **Marks are right.** A reply begins "Good." or "Correct!" exactly when the line has one solution, and it's the exercise's. A line that has been read is refused exactly when it multiplies x by x, divides by x or 0, or was found to have two meanings.
 - **Nothing is rounded.** Decimals, multiplying out, collecting terms and solving are exact at any size.
 - **The saved line never leads a pupil astray.** A good step becomes the last good line, and that always has its exercise's solution.
-- **A slip that's named gives the pupil's line.** It was made on the term that the reply names, and that term was found in the last good line or the pupil's text. A term isn't said to have crossed the `=` if it stayed where it was, or if that needs the line turned round when x hasn't changed sides.
-- **Practice never loses the pupil's place.** A slip in the problem starts it, and only solving or skipping it ends it. The pupil is then told their question's number and the line where they left it, or the problem itself if that line is too long. If they changed only one side, the operation that's chosen for practice gives their line.
-- **Hints give the words before the step, and never finish the exercise.** Each "Not quite" after the first gives those words too. Only a good step, a step taken or a new exercise starts this afresh.
-- **A check uses the pupil's own number,** in their exercise as it was set. Its two sides are exact, and differ so long as the exercise has one solution. It's shown only for a finished answer, as the first "Not quite", and changes nothing else.
+- **A slip that's named gives the pupil's line.** It was made on the term that the reply names, and that term was found in the last good line or the pupil's text. A term isn't said to have crossed the `=` if each side has just as much of its kind, x terms or numbers, as before, or if that needs the line turned round when x hasn't changed sides.
+- **Practice never loses the pupil's place.** A slip that's named in the problem starts it, and only solving or skipping it ends it. The pupil is then told their question's number and the line where they left it, or the problem itself if that line is too long. If they changed only one side, the operation that's chosen for practice gives their line.
+- **Hints give the words before the step, and never finish the exercise.** A step that's taken has exact arithmetic. Each "Not quite" after the first gives those words too. Only a good step, a step taken or a new exercise starts this afresh.
+- **A check uses the pupil's own number,** in their exercise as it was set. Its two sides are exact, and differ so long as the exercise has one solution. It's shown only for a finished answer, as the first "Not quite" from a last good line. Showing it doesn't change the line's mark, where the pupil goes on from, or when they get a hint.
 - **Only SKIP skips an exercise,** and the answer that it gives is that exercise's.
 - **Every reply fits in one message** of 160 characters.
 - **Pupils are kept apart.** A text changes only its sender's work. Its reply depends on nobody else's, and goes to that number. No text is answered before a token has been accepted, and each is answered before the next on its connection is read.
@@ -108,7 +108,7 @@ The proofs begin once a line's characters have been read, and end before a reply
 If one of these failed, the text would change nothing. The gateway's connection would be reset, with no reply to that text or those behind it.
 
 ### Only tested
-- The tests show that the checks above pass, and that a text gets a reply at all.
+- The tests look for a text on which one of those fails, or that gets no reply at all.
 - They cover reading a pupil's characters, finding a `·` or an x with two meanings, and telling a finished answer from a good step. Short lines are compared with a second reader, and long ones with Python's fractions.
 - They cover finding each slip, which factors are tried, and finding its term in a line. It's proved only that a slip is named if the search finds one.
 - They show that a practice is about its slip and its operation, that each exercise has one solution, and that the first 200 problems differ.
