@@ -61,8 +61,7 @@ pub fn diagnose(before: Line, sent: Equation) -> Diagnosis? {
 
     prove meanings.is_made_on_either(slip, sides.0, sides.1, likeliest)
       and likeliest.accounts_for(slip, before.equation, sent)
-    found = Diagnosis { slip, term: likeliest.term, operation: simplest.operation }
-    return found
+    return Diagnosis { slip, term: likeliest.term, operation: simplest.operation }
   }
 
   none
